@@ -1,0 +1,55 @@
+// The shape of the cable. Lengths are whole centimeters, so a push ends the same way on every
+// machine. A spot is measured across from the top station, and a depth is measured down from it.
+
+pub const span = 4000
+pub const slackest = 1
+pub const tightest = 20
+
+// The bottom station is this much lower than the top one.
+pub const drop = 500
+
+const cable_kilos = 6
+
+// This sets how far the cable sags, and was chosen so that the dips are easy to see.
+const stiffness = 400 * span
+
+pub type Spot = Int where 0 <= it <= span
+pub type Kilos = Int where it >= 0
+pub type Tension = Int where slackest <= it <= tightest
+
+pub data Load { at: Spot, weight: Kilos }
+pub data Cable { tension: Tension, loads: List<Load> = [] }
+
+// A taut cable sags by the sum of what each weight would do to it alone.
+pub fn Cable.depth(self, at: Spot) -> Int {
+  own_weight = cable_kilos * leverage(at, at) / 2
+  at * drop / span + sag(@tension, own_weight + @loads.sum(load => load.pull(at)))
+}
+
+pub fn Cable.carrying(self, load: Load) -> Cable {
+  Cable { tension: @tension, loads: @loads + [load] }
+}
+
+// Returns how deep a dip the load makes at its own spot.
+pub fn Cable.dip(self, load: Load) -> Int { sag(@tension, load.pull(load.at)) }
+
+fn Load.pull(self, at: Spot) -> Int { @weight * leverage(@at, at) }
+
+// One weight bends the cable into a V, which is deepest under it and fades toward each station.
+fn leverage(a: Spot, b: Spot) -> Int { min(a, b) * (span - max(a, b)) }
+
+// Each notch of the winch takes out the same amount of sag, and the last still leaves some.
+fn sag(tension: Tension, pull: Int) -> Int { pull * (tightest + 6 - tension) / stiffness }
+
+pub proof fn a_load_never_lifts_the_cable(cable: Cable, load: Load, at: Spot) {
+  claim cable.carrying(load).depth(at) >= cable.depth(at)
+}
+
+pub proof fn tightening_never_lowers_the_cable(cable: Cable, tighter: Tension, at: Spot) {
+  require tighter >= cable.tension
+  claim Cable { ..cable, tension: tighter }.depth(at) <= cable.depth(at)
+}
+
+pub proof fn the_ends_stay_at_the_stations(cable: Cable) {
+  claim cable.depth(0) == 0 and cable.depth(span) == drop
+}
