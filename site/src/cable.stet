@@ -10,8 +10,9 @@ pub const drop = 500
 
 const cable_kilos = 6
 
-// This sets how far the cable sags, and was chosen so that the dips are easy to see.
-const stiffness = 400 * span
+// A sag is exact in "hairs", of which this many make a centimeter. The number also sets how far the
+// cable sags, and was chosen so that the dips are easy to see.
+pub const hairs_per_cm = 400 * span
 
 pub type Spot = Int where 0 <= it <= span
 pub type Kilos = Int where it >= 0
@@ -20,10 +21,13 @@ pub type Tension = Int where slackest <= it <= tightest
 pub data Load { at: Spot, weight: Kilos }
 pub data Cable { tension: Tension, loads: List<Load> = [] }
 
+pub fn Cable.depth(self, at: Spot) -> Int { @depth_in_hairs(at) / hairs_per_cm }
+
 // A taut cable sags by the sum of what each weight would do to it alone.
-pub fn Cable.depth(self, at: Spot) -> Int {
+pub fn Cable.depth_in_hairs(self, at: Spot) -> Int {
   own_weight = cable_kilos * leverage(at, at) / 2
-  at * drop / span + sag(@tension, own_weight + @loads.sum(load => load.pull(at)))
+  straight = at * drop * (hairs_per_cm / span)
+  straight + sag(@tension, own_weight + @loads.sum(load => load.pull(at)))
 }
 
 pub fn Cable.carrying(self, load: Load) -> Cable {
@@ -31,7 +35,7 @@ pub fn Cable.carrying(self, load: Load) -> Cable {
 }
 
 // Returns how deep a dip the load makes at its own spot.
-pub fn Cable.dip(self, load: Load) -> Int { sag(@tension, load.pull(load.at)) }
+pub fn Cable.dip_in_hairs(self, load: Load) -> Int { sag(@tension, load.pull(load.at)) }
 
 fn Load.pull(self, at: Spot) -> Int { @weight * leverage(@at, at) }
 
@@ -39,7 +43,7 @@ fn Load.pull(self, at: Spot) -> Int { @weight * leverage(@at, at) }
 fn leverage(a: Spot, b: Spot) -> Int { min(a, b) * (span - max(a, b)) }
 
 // Each notch of the winch takes out the same amount of sag, and the last still leaves some.
-fn sag(tension: Tension, pull: Int) -> Int { pull * (tightest + 6 - tension) / stiffness }
+fn sag(tension: Tension, pull: Int) -> Int { pull * (tightest + 6 - tension) }
 
 pub proof fn a_load_never_lifts_the_cable(cable: Cable, load: Load, at: Spot) {
   claim cable.carrying(load).depth(at) >= cable.depth(at)

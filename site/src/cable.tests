@@ -9,7 +9,7 @@ test "a load makes a V, which is half as deep halfway to each station" {
   load = Load { at: 2000, weight: 4 }
   sunk = [1000, 2000, 3000].map(at => empty.carrying(load).depth(at) - empty.depth(at))
   expect sunk == [100, 200, 100]
-  expect empty.dip(load) == 200
+  expect empty.dip_in_hairs(load) == 200 * hairs_per_cm
 }
 
 test "a later load drags an earlier one down" {
