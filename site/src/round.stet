@@ -1,0 +1,179 @@
+// One attempt at a level. Nothing outside this file can move a basket.
+import ./cable { Cable, Load, Spot, Tension, span }
+import ./level { Level, Order, Verdict }
+import ./run { Push, Run }
+
+// Two baskets touch when their pulleys are this far apart.
+pub const basket_width = 220
+
+// A basket that gets this far meets the bottom station.
+pub const end_of_line = span - 140
+
+// A basket that has left the station. `basket` is its position in the level's list.
+pub data Rider { basket: Size, at: Spot }
+
+pub data Trip { run: Run, stop: Spot }
+
+pub type Round {
+  pub readonly level: Level,
+  pub readonly tension: Tension,
+  // These are in the order in which they were sent.
+  pub readonly riders: List<Rider>,
+  // While there's a trip, the last rider is still rolling.
+  pub readonly trip: Trip?,
+}
+  // Baskets never pass or overlap each other, even in the middle of a trip.
+  claim every later in 0..@riders.size {
+    every earlier in 0..later { @riders[later].at + basket_width <= @riders[earlier].at }
+  }
+  // No basket is on the cable twice.
+  claim every later in 0..@riders.size {
+    every earlier in 0..later { @riders[later].basket != @riders[earlier].basket }
+  }
+  claim every rider in @riders {
+    rider.basket < @level.baskets.size and rider.at <= end_of_line
+  }
+  claim if @trip is some(trip) {
+    @riders.size > 0
+      and @riders[@riders.size - 1].at <= trip.stop <= end_of_line
+      and every earlier in 0..@riders.size - 1 { trip.stop + basket_width <= @riders[earlier].at }
+  }
+
+pub fn Round.new(level: Level, tension: Tension) -> Round {
+  Round { level, tension, riders: [], trip: none }
+}
+
+pub fn Round.cable(self) -> Cable {
+  claim result.tension == @tension and result.loads.size == @riders.size
+  claim every i, rider in @riders {
+    result.loads[i] == Load { at: rider.at, weight: @level.weight(rider.basket) }
+  }
+
+  loads = @riders.map(rider => Load { at: rider.at, weight: @level.weight(rider.basket) })
+  Cable { tension: @tension, loads }
+}
+
+pub fn Round.is_sent(self, basket: Size) -> Bool { @riders.any(rider => rider.basket == basket) }
+
+pub fn Round.is_rolling(self) -> Bool { @trip is not none }
+
+pub fn Round.waiting(self) -> List<Size> {
+  claim every basket: Size {
+    result.has(basket) == (basket < @level.baskets.size and not @is_sent(basket))
+  }
+
+  var waiting = List<Size>()
+  for basket in 0..@level.baskets.size {
+    if not @is_sent(basket) { waiting.push(basket) }
+  }
+
+  waiting
+}
+
+pub fn Round.is_over(self) -> Bool { not @is_rolling() and @waiting().is_empty() }
+
+// Returns the furthest that the next basket can go, or none if the last one left it no room.
+pub fn Round.barrier(self) -> Spot? {
+  last = @riders.last() else return end_of_line
+  Spot.of(last.at - basket_width)
+}
+
+// The winch is locked while a basket rolls, and once the last has settled.
+pub fn Round.wind(edit self, tension: Tension) {
+  claim identical(self, Round { ..old self, tension: @tension })
+  claim @tension == if old @is_rolling() or old @is_over() { old @tension } else { tension }
+
+  if not @is_rolling() and not @is_over() { @tension = tension }
+}
+
+// Returns false if the basket has already gone, another is rolling, or there's no room.
+pub fn Round.send(edit self, basket: Size, push: Push) -> Bool {
+  claim result == old (not @is_rolling() and @waiting().has(basket) and @barrier() is not none)
+  claim if not result { identical(self, old self) }
+  claim identical(@level, old @level) and @tension == old @tension
+  claim if result { @riders == old @riders + [Rider { basket, at: 0 }] }
+  claim if result {
+    @trip is some(trip)
+      and old @barrier() is some(barrier)
+      and trip.run == Run { cable: old @cable(), weight: @level.weight(basket), push }
+      and trip.stop == trip.run.stop(barrier)
+  }
+
+  if @is_rolling() or not @waiting().has(basket) { return false }
+  barrier = @barrier() else return false
+  run = Run { cable: @cable(), weight: @level.weight(basket), push }
+  @trip = Trip { run, stop: run.stop(barrier) }
+  @riders.push(Rider { basket, at: 0 })
+  true
+}
+
+// Moves the rolling basket on. However a trip is cut up into frames, it ends at the same spot.
+pub fn Round.roll(edit self, distance: Spot) {
+  claim identical(@level, old @level) and @tension == old @tension
+  claim if old @trip is none { identical(self, old self) }
+  claim @riders.size == old @riders.size
+  claim every i, rider in old @riders {
+    @riders[i].basket == rider.basket and if i < @riders.size - 1 { @riders[i].at == rider.at }
+  }
+
+  claim if old @trip is some(trip) {
+    spec last = @riders.size - 1
+    @riders[last].at == min((old @riders)[last].at + distance, trip.stop)
+      and @trip == if @riders[last].at == trip.stop { none } else { some(trip) }
+  }
+
+  stop = @trip?.stop else return
+  last = @riders.size - 1
+  at = min(@riders[last].at + distance, stop)
+  @riders[last].at = at
+  if at == stop { @trip = none }
+}
+
+// Returns the round as it would be once this push had played out, or none if it would be refused.
+pub fn Round.after(self, basket: Size, push: Push) -> Round? {
+  var next = self
+  if not next.send(basket, push) { return none }
+  next.roll(span)
+  next
+}
+
+// Returns how things stand for an order, or none until its basket has clamped on.
+pub fn Round.verdict(self, order: Order) -> Verdict? {
+  position = try @riders.find_where(rider => rider.basket == order.basket)
+  if @is_rolling() and position == @riders.size - 1 { return none }
+  at = @riders[position].at
+  order.platform.judge(at, @cable().depth(at))
+}
+
+pub fn Round.is_delivered(self, order: Order) -> Bool {
+  // Nothing counts while a basket is rolling or has yet to be sent.
+  claim if result {
+    not @is_rolling() and every basket in 0..@level.baskets.size { @is_sent(basket) }
+  }
+
+  claim result
+    == (@is_over() and any rider in @riders {
+      rider.basket == order.basket
+        and order.platform.judge(rider.at, @cable().depth(rider.at)) == :in_reach
+    })
+
+  @is_over() and @verdict(order) == :in_reach
+}
+
+pub fn Round.delivered_count(self) -> Size { @level.orders.count(order => @is_delivered(order)) }
+
+pub fn Round.is_won(self) -> Bool {
+  claim result == (@is_over() and every order in @level.orders { @is_delivered(order) })
+
+  @is_over() and @level.orders.all(order => @is_delivered(order))
+}
+
+// Each order is in just one basket, which is either at the station or at one place on the cable.
+pub proof fn each_order_is_carried_once(round: Round, order: Order) {
+  require round.level.orders.has(order)
+  claim every basket: Size {
+    round.level.contents(basket).has(order) == (basket == order.basket)
+  }
+
+  claim round.waiting().has(order.basket) != round.is_sent(order.basket)
+}

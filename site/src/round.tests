@@ -1,0 +1,68 @@
+import ./level { Basket, Platform }
+
+// With a push of 40 at notch 6, the 4 kg basket of honey stops at 1261 on an empty cable. It hangs
+// 460 deep there, and the sandbag, hanging right behind it, adds 285 to that.
+const honey = Order {
+  good: :honey,
+  platform: Platform { villager: :mouse, at: 1261, depth: 660 },
+  basket: 0,
+}
+
+const errand = Level { baskets: [Basket {}, Basket { sand: 7 }], orders: [honey] }
+
+fn Round.then(self, basket: Size, push: Push) -> Round {
+  @after(basket, push) else panic("the push was refused")
+}
+
+test "a later basket brings an earlier one down into reach" {
+  first = Round(errand, 6).then(0, 40)
+  expect first.riders == [Rider { basket: 0, at: 1261 }]
+  expect first.verdict(honey) == :too_high
+  second = first.then(1, 15)
+  expect second.riders[0].at == 1261
+  expect second.is_delivered(honey) and second.is_won() and second.delivered_count() == 1
+}
+
+test "a basket that's in reach doesn't count until the last has settled" {
+  var round = Round(errand, 6).then(0, 40)
+  round.wind(1)
+  expect round.verdict(honey) == :in_reach and not round.is_delivered(honey)
+  round.wind(6)
+  expect round.send(1, 100)
+  round.roll(900)
+  expect round.verdict(honey) == :in_reach and not round.is_delivered(honey)
+}
+
+test "a basket that's pushed too hard stops against the one ahead" {
+  expect Round(errand, 6).then(0, 40).then(1, 100).riders.map(rider => rider.at) == [1261, 1041]
+  expect Round(errand, 1).then(0, 100).riders[0].at == 3860
+}
+
+test "a basket that's left at the station's door blocks the line" {
+  round = Round(errand, 20).then(0, 1)
+  expect round.barrier() is none and round.after(1, 50) is none and not round.is_over()
+}
+
+type Move = wind(Tension) | send(Choice, Push) | roll(Spot)
+type Choice = Int where 0 <= it <= 4
+
+test "the way that a trip is cut into frames doesn't matter" (moves: List<Move>) {
+  var round = Round(
+    Level { baskets: [Basket {}, Basket { sand: 3 }, Basket { sand: 9 }, Basket {}], orders: [] },
+    10,
+  )
+  var forecast = round
+  for move in moves {
+    match move {
+      :wind(tension) => round.wind(tension)
+      :send(basket, push) => {
+        next = round.after(basket, push)
+        expect round.send(basket, push) == (next is not none)
+        forecast = next else forecast
+      }
+      :roll(distance) => round.roll(distance)
+    }
+
+    if not round.is_rolling() { expect round.riders == forecast.riders }
+  }
+}
