@@ -16,11 +16,11 @@ pub table Good | label: Str | kilos: Kilos {
 }
 
 pub table Villager | title: Str | reach: Int {
-  squirrel         | "Hazel"    | 170
-  owl              | "Otis"     | 160
-  sloth            | "Sid"      | 200
+  squirrel         | "Hazel"    | 130
+  owl              | "Otis"     | 115
+  sloth            | "Sid"      | 180
   frog             | "Fern"     | 150
-  mouse            | "Pip"      | 130
+  mouse            | "Pip"      | 100
 }
 
 // A villager can reach anything in a ring. `at` and `depth` give its center, and the deck lies just

@@ -4,7 +4,7 @@ import ./level { Basket, Platform }
 // 460 deep there, and the sandbag, hanging right behind it, adds 285 to that.
 const honey = Order {
   good: :honey,
-  platform: Platform { villager: :mouse, at: 1261, depth: 660 },
+  platform: Platform { villager: :squirrel, at: 1261, depth: 660 },
   basket: 0,
 }
 
