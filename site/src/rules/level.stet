@@ -48,6 +48,16 @@ pub fn Level.weight(self, basket: Size) -> Kilos {
   wicker_kilos + @baskets[basket].sand + @contents(basket).sum(order => order.good.kilos)
 }
 
+// A platform that has several orders is listed once.
+pub fn Level.platforms(self) -> List<Platform> {
+  var platforms = List<Platform>()
+  for order in @orders {
+    if not platforms.has(order.platform) { platforms.push(order.platform) }
+  }
+
+  platforms
+}
+
 // Where a basket is, as its platform's villager sees it.
 pub type Verdict = in_reach | too_high | too_low | too_short | too_far
 

@@ -1,0 +1,15 @@
+.planks { fill: var(--planks); stroke: #6b4528; stroke-width: 1.5 }
+.brace { fill: none; stroke: var(--bark); stroke-width: 5; stroke-linejoin: round }
+.nameplate { fill: var(--own) }
+.name { fill: #fff; font-size: 14px; font-weight: 700; text-anchor: middle }
+
+.ring {
+  fill: #fff;
+  fill-opacity: 0.3;
+  stroke: color-mix(in srgb, var(--own), white var(--glow));
+  stroke-width: 2.5;
+  stroke-dasharray: 5 5;
+  transition: fill 0.2s, fill-opacity 0.2s;
+}
+
+.ring.filled { fill: #ffe680; fill-opacity: 0.75; stroke-dasharray: none }
