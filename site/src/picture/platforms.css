@@ -1,5 +1,6 @@
 .planks { fill: var(--planks); stroke: #6b4528; stroke-width: 1.5 }
 .brace { fill: none; stroke: var(--bark); stroke-width: 5; stroke-linejoin: round }
+.bubble { fill: #fffdf6 }
 .nameplate { fill: var(--own) }
 .name { fill: #fff; font-size: 14px; font-weight: 700; text-anchor: middle }
 

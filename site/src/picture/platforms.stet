@@ -1,22 +1,45 @@
 // A villager's platform, and the ring that shows how far they can reach.
-import ../rules/level { Platform }
+import ../rules/level { Order, Platform }
+import ../rules/round { Round }
 import ./animals { Animal, Mood }
+import ./baskets { Goods, spread }
 import ./frame
 
-pub view Deck(platform: Platform, mood: Mood) {
+pub view Deck(round: Round, platform: Platform) {
   reach = frame.length(platform.villager.reach)
-  toward = frame.direction(platform)
+  feeling = mood(round, platform)
 
   <g
     class="of-{platform.villager.name}"
     transform="translate({frame.villager_x(platform)} {frame.deck_y(platform)})"
   >
-    <g transform="scale({toward} 1)">
+    <g transform="scale({frame.direction(platform)} 1)">
       <Planks from={-1.6 * reach - 34.0} to={30.0}/>
-      <g transform="scale(1.15)"><Animal villager={platform.villager} mood={mood}/></g>
+      <g transform="scale(1.15)"><Animal villager={platform.villager} mood={feeling}/></g>
     </g>
     <rect class="nameplate" x="-27" y="11" width="54" height="20" rx="5"/>
     <text class="name" y="26">{platform.villager.title}</text>
+    if feeling != :happy { <Wishes orders={round.level.orders_for(platform)}/> }
+  </g>
+}
+
+fn mood(round: Round, platform: Platform) -> Mood {
+  if round.is_over() {
+    return if round.is_served(platform) { :happy } else { :sad }
+  }
+
+  if round.is_served(platform) { :hopeful } else { :waiting }
+}
+
+view Wishes(orders: [Order]) {
+  half = 5.0 + 14.0 * F64(orders.size)
+
+  <g transform="translate(0 -82)">
+    <rect class="bubble" x={-half} y="-18" width={2.0 * half} height="33" rx="13"/>
+    <path class="bubble" d="M-6 14l6 8l6 -8Z"/>
+    for i, order in orders key i {
+      <g transform="translate({spread(i, orders.size, 27.0)} 0)"><Goods good={order.good}/></g>
+    }
   </g>
 }
 

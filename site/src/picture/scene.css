@@ -4,3 +4,17 @@ svg {
 }
 
 .cable { fill: none; stroke: var(--ink); stroke-width: 2.5; stroke-linejoin: round }
+.winch { fill: none; stroke: #4a3523; stroke-width: 2.5; stroke-linecap: round }
+
+@media (prefers-reduced-motion: no-preference) {
+  .winch { transition: rotate 0.2s }
+  .rolling { rotate: -7deg }
+  .clamped { animation: swing 0.9s ease-in-out }
+}
+
+@keyframes swing {
+  0% { rotate: -7deg }
+  25% { rotate: 6deg }
+  50% { rotate: -3.5deg }
+  75% { rotate: 1.5deg }
+}

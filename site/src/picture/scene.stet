@@ -1,12 +1,13 @@
 // The whole picture of a round.
-import ../rules/cable { drop, span }
+import ../rules/cable { Tension, drop, span }
 import ../rules/round { Round }
 import ./animals { Badger }
+import ./baskets { Basket }
 import ./forest { Backdrop, Foliage, Hut, Trunk }
 import ./frame
 import ./platforms { Deck, Planks, Ring }
 
-pub view Scene(round: Round) {
+pub view Scene(round: Round, chosen: Size?) {
   live platforms = round.level.platforms()
 
   <svg viewBox="0 0 {frame.width} {frame.height}" role="img" aria-label="The cable and the village">
@@ -15,20 +16,54 @@ pub view Scene(round: Round) {
     <Trunk x={62.0} girth={2.2}/>
     <Trunk x={1000.0} girth={2.0}/>
     <Foliage/>
-    <Stations/>
-    for i, platform in @platforms key i { <Ring platform={platform} is_filled={false}/> }
-    for i, platform in @platforms key i { <Deck platform={platform} mood={:waiting}/> }
-    <polyline class="cable" points={frame.outline(round.cable())}/>
+    <Stations tension={round.tension}/>
+    for i, platform in @platforms key i { <Deck round={round} platform={platform}/> }
+    for i, platform in @platforms key i {
+      <Ring platform={platform} is_filled={round.is_served(platform)}/>
+    }
+    <Line round={round}/>
+    <Waiting round={round} chosen={if round.is_rolling() { none } else { chosen }}/>
   </svg>
 }
 
-view Stations() {
+view Line(round: Round) {
+  live line = round.cable()
+
+  <polyline class="cable" points={frame.outline(@line)}/>
+  for rider in round.riders key rider.basket {
+    <g class="rider" transform="translate({frame.point(@line, rider.at)})">
+      <g class={if round.rolling_basket() == rider.basket { "rolling" } else { "clamped" }}>
+        <Basket level={round.level} basket={rider.basket}/>
+      </g>
+    </g>
+  }
+}
+
+// The chosen basket is hooked on the cable, and the others hang under the station.
+view Waiting(round: Round, chosen: Size?) {
+  for place, basket in round.waiting().filter(it => it != chosen) key basket {
+    <g transform="translate({24 + 36 * place} {frame.y(0) + 63.0}) scale(0.8)">
+      <Basket level={round.level} basket={basket}/>
+    </g>
+  }
+  if chosen is some(basket) {
+    <g class="hooked" transform="translate({frame.x(0)} {frame.y(0)})">
+      <Basket level={round.level} basket={basket}/>
+    </g>
+  }
+}
+
+view Stations(tension: Tension) {
   (top, bottom) = (frame.y(0), frame.y(drop))
 
   <path class="cable" d="M62 {top}H{frame.x(0)}M{frame.x(span)} {bottom}H1000"/>
-  <Hut x={56.0} y={top + 52.0}/>
+  <Hut x={52.0} y={top + 52.0}/>
   <g transform="translate(62 {top + 52.0})"><Planks from={-56.0} to={112.0}/></g>
-  <g transform="translate(104 {top + 52.0})"><Badger/></g>
+  <g transform="translate(106 {top + 52.0})"><Badger/></g>
+  <g class="winch" style.translate="72px {top + 8.0}px" style.rotate="{tension * -25}deg">
+    <circle r="11"/>
+    <path d="M-15 0h30M0 -15v30M-10.5 -10.5l21 21M-10.5 10.5l21 -21"/>
+  </g>
   <Hut x={992.0} y={bottom + 52.0}/>
   <g transform="translate(1000 {bottom + 52.0})"><Planks from={-56.0} to={38.0}/></g>
 }

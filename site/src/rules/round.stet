@@ -1,6 +1,6 @@
 // One attempt at a level. Nothing outside this file can move a basket.
 import ./cable { Cable, Load, Spot, Tension, span }
-import ./level { Level, Order, Verdict }
+import ./level { Level, Order, Platform, Verdict }
 import ./run { Push, Run }
 
 // Two baskets touch when their pulleys are this far apart.
@@ -56,6 +56,10 @@ pub fn Round.cable(self) -> Cable {
 pub fn Round.is_sent(self, basket: Size) -> Bool { @riders.any(rider => rider.basket == basket) }
 
 pub fn Round.is_rolling(self) -> Bool { @trip is not none }
+
+pub fn Round.rolling_basket(self) -> Size? {
+  if @is_rolling() { @riders.last()?.basket } else { none }
+}
 
 pub fn Round.waiting(self) -> List<Size> {
   claim every basket: Size {
@@ -129,6 +133,12 @@ pub fn Round.roll(edit self, distance: Spot) {
   if at == stop { @trip = none }
 }
 
+// Rolls on for as far as the basket's present speed takes it, and always for some way.
+pub fn Round.roll_for(edit self, seconds: F64) {
+  (some(trip), some(rider)) = (@trip, @riders.last()) else return
+  @roll((trip.run.speed(rider.at) * seconds).round().to_int_clamped(1, span))
+}
+
 // Returns the round as it would be once this push had played out, or none if it would be refused.
 pub fn Round.after(self, basket: Size, push: Push) -> Round? {
   var next = self
@@ -143,6 +153,11 @@ pub fn Round.verdict(self, order: Order) -> Verdict? {
   if @is_rolling() and position == @riders.size - 1 { return none }
   at = @riders[position].at
   order.platform.judge(at, @cable().depth(at))
+}
+
+// Returns whether all of a platform's orders are in reach for now. They may not stay there.
+pub fn Round.is_served(self, platform: Platform) -> Bool {
+  @level.orders_for(platform).all(order => @verdict(order) == :in_reach)
 }
 
 pub fn Round.is_delivered(self, order: Order) -> Bool {

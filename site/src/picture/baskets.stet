@@ -1,0 +1,98 @@
+// A basket and the shopping in it, drawn with its pulley at the origin.
+import ../rules/level { Good, Level }
+import ./frame
+
+pub view Basket(level: Level, basket: Size) {
+  live contents = level.contents(basket)
+
+  if @contents.is_empty() {
+    <Sandbag/>
+  } else {
+    <path class="rope" d="M-18 24L0 3L18 24"/>
+    for i, order in @contents key i {
+      <g transform="translate({spread(i, @contents.size, 16.0)} 20)"><Goods good={order.good}/></g>
+    }
+    <path class="wicker" d="M-19 24h38l-4 20q-1 3 -4 3h-22q-3 0 -4 -3Z"/>
+    <path class="weave" d="M-17 32h34M-15 40h30M-9 25l1 21M9 25l-1 21"/>
+    <rect class="wicker" x="-21" y="22" width="42" height="5" rx="2.5"/>
+    <g transform="translate(0 {frame.tag_drop})">
+      // A shared basket has a tag in two colors, so that it still has just one middle.
+      for i, order in @contents key i {
+        <path
+          class="tag of-{order.platform.villager.name}"
+          d={if i == 0 { whole_tag } else { right_half }}
+        />
+      }
+      <circle class="tag-rim" r="6.5"/>
+      <circle r="1.5" fill="#fff"/>
+    </g>
+  }
+  <circle class="pulley" r="5"/>
+}
+
+const whole_tag = "M0 -6a6 6 0 0 1 0 12a6 6 0 0 1 0 -12"
+const right_half = "M0 -6a6 6 0 0 1 0 12"
+
+// Returns where to put one of several things in a row that's centered on zero.
+pub fn spread(index: Size, count: Size, gap: F64) -> F64 {
+  (F64(index) - F64(count - 1) / 2.0) * gap
+}
+
+view Sandbag() {
+  <path class="rope" d="M0 0v16"/>
+  <path class="sack" d="M-7 11h14l-3 7q16 10 16 21q0 8 -9 8h-22q-9 0 -9 -8q0 -11 16 -21Z"/>
+  <path class="rope" d="M-5 18h10"/>
+  <text class="stencil" y="40">"SAND"</text>
+}
+
+pub view Goods(good: Good) {
+  match good {
+    :berries => {
+      for (x, y) in [(-6, 1), (6, 1), (0, 2), (-3, -4), (3, -5)] key x {
+        <circle cx={x} cy={y} r="4" fill="#4a55b8" stroke="#2e3578"/>
+      }
+    }
+    :eggs => {
+      for x in [-4, 4] {
+        <ellipse cx={x} cy="-1" rx="5" ry="7" fill="#fffaf0" stroke="#bba987"/>
+      }
+    }
+    :bread => {
+      <ellipse cy="-1" rx="13" ry="7.5" fill="#d9933f" stroke="#96591c"/>
+      <path d="M-7 -1l3 -4M-1 -1l3 -5M5 -1l3 -4" stroke="#fbe3b3" stroke-width="2"/>
+    }
+    :carrots => {
+      <path d="M-5 -5l-4 -7M-5 -5l1 -8M5 -5l-1 -8M5 -5l4 -7" stroke="#3f9142" stroke-width="2"/>
+      <path d="M-9 -5q4 -3 8 0l-3 14ZM1 -5q4 -3 8 0l-5 14Z" fill="#f5801f"/>
+    }
+    :honey => {
+      <rect x="-8" y="-8" width="16" height="16" rx="5" fill="#f5b01f" stroke="#a9700a"/>
+      <rect x="-7" y="-11" width="14" height="4" rx="1.5" fill="#c5442f"/>
+    }
+    :cheese => {
+      <path d="M-11 7v-9l16 -8q6 2 6 8v9Z" fill="#ffd84d" stroke="#b98f0e"/>
+      <path d="M-4 0h.1M4 -4h.1M6 2h.1" stroke="#d9a514" stroke-width="3.5" stroke-linecap="round"/>
+    }
+    :apples => {
+      for x in [-5, 5] {
+        <circle cx={x} cy="-1" r="6.5" fill="#dc3b32" stroke="#96201a"/>
+      }
+      <path d="M-5 -7v-3M5 -7q1 -5 6 -4" fill="none" stroke="#3c7a2f" stroke-width="2"/>
+    }
+    :melon => {
+      <ellipse cy="-2" rx="13" ry="10" fill="#7cc25a" stroke="#2c6e2e"/>
+      <path
+        d="M-6 -10q-5 8 0 16M0 -12v20M6 -10q5 8 0 16"
+        fill="none"
+        stroke="#2c6e2e"
+        stroke-width="2"
+      />
+    }
+    :pumpkin => {
+      <path d="M0 -11l2 -5" stroke="#3c7a2f" stroke-width="3"/>
+      for rx in [15, 7] {
+        <ellipse cy="-2" rx={rx} ry="10.5" fill="#f5861f" stroke="#b3540a"/>
+      }
+    }
+  }
+}
