@@ -2,6 +2,13 @@
 
 @palette { color: #2f7a45; gray: warm }
 
+:root {
+  --radius: 0.7rem;
+  --font-heading: "Iowan Old Style", Palatino, "Palatino Linotype", Georgia, serif;
+}
+
+body { background: var(--paper) }
+
 /* Each villager has a color, which their ring, their nameplate and their basket's tag all share. */
 .of-squirrel { --own: #c2510f }
 .of-owl { --own: #7048b5 }
@@ -11,6 +18,7 @@
 
 /* The forest is seen by day, or by moonlight on a device that's in dark mode. */
 :root {
+  --paper: #f7f1de;
   --bark: #c2a582;
   --sky-top: #bfe3e0;
   --sky-bottom: #fdf1cf;
@@ -18,7 +26,7 @@
   --far: #dfe9bf;
   --near: #c6dcaa;
   --back-leaves: #6fa55e;
-  --front-leaves: #46824d;
+  --front-leaves: #3a7443;
   --wall: #dfb277;
   --window: #6b4528;
   --planks: #c98d4e;
@@ -28,6 +36,7 @@
 
 @media (prefers-color-scheme: dark) {
   :root {
+    --paper: #131c1e;
     --bark: #4f4452;
     --sky-top: #1b2547;
     --sky-bottom: #4b4a72;

@@ -1,4 +1,5 @@
 import test_tabs { css, open_tab, wait }
+import ./helpers { launch, news, orders, send, settle }
 
 with test_tabs
 
@@ -20,4 +21,27 @@ test "a pushed basket rolls, and clamps on in its own dip" {
   expect tab.count(css(".rolling")) == 0
   expect tab.attribute(css(".rider"), "transform") == "translate(405,229.8)"
   expect (tab.attribute(css("polyline.cable"), "points") else "").contains(" 405,229.8 ")
+}
+
+test "a basket in the ring is delivered, but not before it has stopped" {
+  tab = open_tab("/")
+  expect tab.texts(css(".weight")) == ["5 kg"]
+  launch(tab, notch: 16, strength: 66)
+  expect tab.texts(css("h3 b")) == ["notch 16", "strength 66"]
+  expect news(tab) == "There it goes…" and orders(tab) == ["Sid's apples"]
+  expect tab.is_disabled("Tighten the line")
+  settle(tab)
+  expect news(tab) == "Everybody can reach their shopping!"
+  expect orders(tab) == ["Sid's apples delivered"]
+  expect tab.count(css(".ring.filled")) == 1 and tab.count(css(".happy")) == 1
+}
+
+test "a miss says which way it missed, and the winch can't mend it afterward" {
+  (notch, strength, miss) = each((1, 55, "too low"), (16, 50, "too short"), (16, 80, "too far"))
+  tab = open_tab("/")
+  send(tab, "apples", notch, strength)
+  expect orders(tab) == ["Sid's apples {miss}"]
+  expect news(tab) == "0 of 1 order delivered. Take a basket back, and try again."
+  expect tab.count(css(".ring.filled")) == 0 and tab.count(css(".sad")) == 1
+  expect tab.is_disabled("Tighten the line")
 }

@@ -18,6 +18,8 @@ var picked: Size = 0
 // Once the basket that was picked has gone, the first that's left takes its place.
 pub live chosen = if @round.is_sent(@picked) { @round.waiting().first() } else { some(@picked) }
 
+pub live can_send = @chosen is some(basket) and @round.can_send(basket)
+
 pub fn choose(basket: Size) {
   if @round.waiting().has(basket) { @picked = basket }
 }

@@ -90,6 +90,10 @@ pub fn Round.wind(edit self, tension: Tension) {
   if not @is_rolling() and not @is_over() { @tension = tension }
 }
 
+pub fn Round.can_send(self, basket: Size) -> Bool {
+  not @is_rolling() and @waiting().has(basket) and @barrier() is not none
+}
+
 // Returns false if the basket has already gone, another is rolling, or there's no room.
 pub fn Round.send(edit self, basket: Size, push: Push) -> Bool {
   claim result == old (not @is_rolling() and @waiting().has(basket) and @barrier() is not none)
@@ -103,8 +107,8 @@ pub fn Round.send(edit self, basket: Size, push: Push) -> Bool {
       and trip.stop == trip.run.stop(barrier)
   }
 
-  if @is_rolling() or not @waiting().has(basket) { return false }
-  barrier = @barrier() else return false
+  if not @can_send(basket) { return false }
+  barrier = @barrier() else panic("can_send found room")
   run = Run { cable: @cable(), weight: @level.weight(basket), push }
   @trip = Trip { run, stop: run.stop(barrier) }
   @riders.push(Rider { basket, at: 0 })
@@ -141,7 +145,7 @@ pub fn Round.roll_for(edit self, seconds: F64) {
 
 // Returns the round as it would be once this push had played out, or none if it would be refused.
 pub fn Round.after(self, basket: Size, push: Push) -> Round? {
-  var next = self
+  var next = copy self
   if not next.send(basket, push) { return none }
   next.roll(span)
   next

@@ -1,0 +1,52 @@
+/* The picture is as wide as it can be without making the window scroll. */
+.page {
+  max-width: max(60rem, (100dvh - 12.5rem) * 1.733 + 23.5rem);
+  margin: 0 auto;
+  padding: 0 1.25rem 1rem;
+}
+
+header { display: flex; flex-wrap: wrap; align-items: center; gap: 0.5rem 1rem; padding: 0.75rem 0 }
+h1 { margin: 0 auto 0 0; color: var(--primary-text); font-size: 1.45rem }
+
+main {
+  display: grid;
+  grid-template: "title panel" auto "stage panel" 1fr / minmax(0, 1fr) 20rem;
+  gap: 0.6rem 1rem;
+  align-items: start;
+}
+
+hgroup { grid-area: title }
+h2 { margin: 0; font-size: 1.25rem }
+hgroup p { margin: 0 }
+
+.stage {
+  grid-area: stage;
+  overflow: hidden;
+  border-radius: 1rem;
+  background: var(--front-leaves);
+  box-shadow: 0 4px 16px #0002;
+}
+
+.news { margin: 0; padding: 0.3rem 1rem 0.7rem; color: #fff; font-weight: 600; text-align: center }
+
+.panel {
+  display: grid;
+  grid-area: panel;
+  gap: 0.8rem;
+  padding: 1rem;
+  border: 1px solid var(--border);
+  border-radius: 1rem;
+  background: var(--card);
+  counter-reset: step;
+}
+
+@media (max-width: 50rem) {
+  .page { padding-inline: 0.5rem }
+  main { display: flex; flex-direction: column; align-items: stretch }
+  .news { min-height: 3.4em; padding: 0 0.5rem 0.3rem; font-size: 0.85rem }
+}
+
+/* On an upright phone, the picture stays in sight while the controls scroll under it. */
+@media (max-width: 50rem) and (orientation: portrait) {
+  .stage { position: sticky; top: 0; z-index: 1 }
+}

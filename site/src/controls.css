@@ -1,0 +1,65 @@
+section { counter-increment: step }
+
+h3 {
+  display: flex;
+  align-items: center;
+  gap: 0.5rem;
+  margin: 0 0 0.4rem;
+  font-size: 0.95rem;
+}
+
+h3::before {
+  content: counter(step);
+  width: 1.35rem;
+  border-radius: 50%;
+  background: var(--primary);
+  color: var(--primary-foreground);
+  font-size: 0.8rem;
+  line-height: 1.35rem;
+  text-align: center;
+}
+
+h3 label { font: inherit }
+h3 b { margin-left: auto; color: var(--primary-text); font-variant-numeric: tabular-nums }
+input[type="range"] { display: block; width: 100%; margin: 0 }
+
+.ends {
+  display: flex;
+  justify-content: space-between;
+  margin: 0;
+  color: var(--muted-foreground);
+  font-size: 0.75rem;
+}
+
+.baskets { display: grid; gap: 0.3rem }
+
+.choice {
+  display: flex;
+  gap: 0.5rem;
+  height: auto;
+  padding: 0.15rem 0.6rem 0.15rem 0.35rem;
+  text-align: start;
+}
+
+.choice svg { flex: none; width: 2.1rem; height: 2.1rem }
+.choice[aria-pressed="true"] { border-color: var(--primary); box-shadow: 0 0 0 1.5px var(--primary) }
+
+/* A basket that has gone still has news to read, so it isn't faded. */
+.choice:disabled { border-style: dashed; background: none; box-shadow: none; opacity: 1 }
+
+.contents { display: grid; flex: 1; gap: 0.15rem }
+.order { display: flex; align-items: center; justify-content: space-between; gap: 0.4rem }
+.weight { color: var(--muted-foreground); font-variant-numeric: tabular-nums }
+
+.standing {
+  padding: 0 0.45rem;
+  border-radius: 1rem;
+  background: #fbe0c3;
+  color: #7c3a05;
+  font-size: 0.75rem;
+  line-height: 1.15rem;
+}
+
+.standing.good { background: #cfeec4; color: #17561f }
+.send { width: 100%; min-height: 2.75rem; margin-top: 0.5rem; font-size: 1.1rem; font-weight: 700 }
+.send[aria-disabled="true"] { opacity: 0.5 }

@@ -1,0 +1,80 @@
+// The three steps of a turn: tighten, choose and push.
+import ./game
+import ./picture/baskets { Basket }
+import ./rules/cable { slackest, tightest }
+import ./rules/run { gentlest, hardest }
+import ./words
+
+pub view Winch() {
+  <section>
+    <h3><label for="tension">"Tighten the line"</label><b>"notch {game.round.tension}"</b></h3>
+    <input
+      id="tension"
+      type="range"
+      min={slackest}
+      max={tightest}
+      disabled={game.round.is_rolling() or game.round.is_over()}
+      value={game.round.tension}
+      on.input={game.wind(value)}
+    />
+    <p class="ends" aria-hidden="true"><span>"slack"</span><span>"tight"</span></p>
+  </section>
+}
+
+pub view Baskets() {
+  <section>
+    <h3 id="baskets">"Choose a basket"</h3>
+    <div class="baskets" role="group" aria-labelledby="baskets">
+      for basket in 0..game.round.level.baskets.size { <Choice basket={basket}/> }
+    </div>
+  </section>
+}
+
+view Choice(basket: Size) {
+  live contents = game.round.level.contents(basket)
+
+  <button
+    class="choice"
+    aria-pressed={game.chosen == basket}
+    disabled={game.round.is_sent(basket)}
+    on.click={game.choose(basket)}
+  >
+    <svg viewBox="-24 2 48 48" aria-hidden="true">
+      <Basket level={game.round.level} basket={basket}/>
+    </svg>
+    <span class="contents">
+      if @contents.is_empty() { <span class="order">"Sandbag"</span> }
+      for i, order in @contents key i {
+        <span class="order">
+          "{words.order_name(order)} "
+          if words.standing(game.round, order) is some(standing) {
+            <span class="standing" class.good={game.round.verdict(order) == :in_reach}>
+              {standing}
+            </span>
+          }
+        </span>
+      }
+    </span>
+    <span class="weight">"{game.round.level.weight(basket)} kg"</span>
+  </button>
+}
+
+pub view Pusher() {
+  <section>
+    <h3><label for="push">"Give it a push"</label><b>"strength {game.push}"</b></h3>
+    <input
+      id="push"
+      type="range"
+      min={gentlest}
+      max={hardest}
+      value={game.push}
+      on.input={game.aim(value)}
+    />
+    <p class="ends" aria-hidden="true"><span>"gentle"</span><span>"hard"</span></p>
+
+    // A button that's really disabled would lose the keyboard's focus during each trip.
+    <button id="send" class="primary send" aria-disabled={not game.can_send} on.click={game.send()}>
+      "Push"
+    </button>
+  </section>
+}

@@ -1,0 +1,22 @@
+import test_tabs { BrowserTab, css, wait }
+
+// Sets the winch and the push, and sends the chosen basket without waiting for it.
+pub fn launch(tab: BrowserTab, notch: Int, strength: Int) {
+  tab.type("Tighten the line", "{notch}")
+  tab.type("Give it a push", "{strength}")
+  tab.click("Push")
+}
+
+pub fn settle(tab: BrowserTab) {
+  while tab.count(css(".rolling")) > 0 { wait(500ms) }
+}
+
+pub fn send(tab: BrowserTab, basket: Str, notch: Int, strength: Int) {
+  tab.click(css(".choice", showing: basket))
+  launch(tab, notch, strength)
+  settle(tab)
+}
+
+pub fn news(tab: BrowserTab) -> Text { tab.texts(css(".news")).join("") }
+
+pub fn orders(tab: BrowserTab) -> List<Text> { tab.texts(css(".order")) }

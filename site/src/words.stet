@@ -1,0 +1,52 @@
+// What the page says about a round.
+import ./rules/level { Level, Order, Verdict }
+import ./rules/round { Round, basket_width, end_of_line }
+
+pub fn order_name(order: Order) -> Text { "{order.platform.villager.title}'s {order.good.label}" }
+
+// This suits the middle of a sentence.
+pub fn basket_name(level: Level, basket: Size) -> Text {
+  contents = level.contents(basket)
+  if contents.is_empty() { "the sandbag" } else { contents.map(order_name).join(" and ") }
+}
+
+table verdict_name(verdict: Verdict) -> Str {
+  :in_reach  => "in reach"
+  :too_high  => "too high"
+  :too_low   => "too low"
+  :too_short => "too short"
+  :too_far   => "too far"
+}
+
+// Returns how things stand for an order, or none until its basket has clamped on.
+pub fn standing(round: Round, order: Order) -> Text? {
+  if round.is_delivered(order) { return "delivered" }
+  verdict_name(try round.verdict(order))
+}
+
+pub fn news(round: Round) -> Text {
+  if round.is_won() { return "Everybody can reach their shopping!" }
+  if round.is_over() {
+    wanted = round.level.orders.size.with_noun("order", "orders")
+    return "{round.delivered_count()} of {wanted} delivered. Take a basket back, and try again."
+  }
+
+  if round.is_rolling() { return "There it goes…" }
+  if round.riders.is_empty() {
+    return "Tighten the line, choose a basket and give it a push."
+  }
+
+  if round.barrier() is none {
+    return "That one is blocking the station. Take it back, and push harder."
+  }
+
+  left = round.waiting().size.with_noun("basket", "baskets")
+  "{how_it_stopped(round)} With {left} to go, the line has further to sink."
+}
+
+fn how_it_stopped(round: Round) -> Str {
+  at = round.riders[round.riders.size - 1].at
+  if at == end_of_line { return "It ran to the end of the line." }
+  is_touching = round.riders.any(rider => rider.at == at + basket_width)
+  if is_touching { "It stopped against the basket ahead." } else { "It has clamped on." }
+}
