@@ -7,7 +7,7 @@
   --font-heading: "Iowan Old Style", Palatino, "Palatino Linotype", Georgia, serif;
 }
 
-body { background: var(--paper) }
+html, body { background: var(--paper) }
 
 /* Each villager has a color, which their ring, their nameplate and their basket's tag all share. */
 .of-squirrel { --own: #c2510f }

@@ -16,8 +16,8 @@ main {
 }
 
 hgroup { grid-area: title }
-h2 { margin: 0; font-size: 1.25rem }
-hgroup p { margin: 0 }
+h2 { margin: 0; font-family: var(--font-heading); font-size: 1.35rem }
+hgroup p { margin: 0; font-size: 1rem }
 
 .stage {
   grid-area: stage;

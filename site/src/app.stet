@@ -1,17 +1,19 @@
-import ./controls { Baskets, Pusher, Winch }
+import ./controls { Baskets, Pusher, Retries, Winch }
 import ./game
 import ./picture/scene { Scene }
+import ./route { Trail }
 import ./words
 
 view Page() {
   <div class="page">
     <header>
       <h1>"Treetop Zip Deliveries"</h1>
+      <Trail/>
     </header>
     <main>
       <hgroup>
-        <h2>{game.puzzle.title}</h2>
-        <p>{game.puzzle.story}</p>
+        <h2>{route.puzzle.title}</h2>
+        <p>{route.puzzle.story}</p>
       </hgroup>
       <div class="stage">
         <Scene round={game.round} chosen={game.chosen}/>
@@ -21,6 +23,7 @@ view Page() {
         <Winch/>
         <Baskets/>
         <Pusher/>
+        <Retries/>
       </div>
     </main>
   </div>

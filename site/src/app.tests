@@ -1,5 +1,5 @@
 import test_tabs { css, open_tab, wait }
-import ./helpers { launch, news, orders, send, settle }
+import ./helpers { launch, news, orders, settle, take_turn }
 
 with test_tabs
 
@@ -39,7 +39,7 @@ test "a basket in the ring is delivered, but not before it has stopped" {
 test "a miss says which way it missed, and the winch can't mend it afterward" {
   (notch, strength, miss) = each((1, 55, "too low"), (16, 50, "too short"), (16, 80, "too far"))
   tab = open_tab("/")
-  send(tab, "apples", notch, strength)
+  take_turn(tab, "apples", notch, strength)
   expect orders(tab) == ["Sid's apples {miss}"]
   expect news(tab) == "0 of 1 order delivered. Take a basket back, and try again."
   expect tab.count(css(".ring.filled")) == 0 and tab.count(css(".sad")) == 1

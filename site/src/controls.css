@@ -41,11 +41,14 @@ input[type="range"] { display: block; width: 100%; margin: 0 }
   text-align: start;
 }
 
-.choice svg { flex: none; width: 2.1rem; height: 2.1rem }
-.choice[aria-pressed="true"] { border-color: var(--primary); box-shadow: 0 0 0 1.5px var(--primary) }
+.choice svg { flex: none; width: 2.3rem; height: 2.3rem }
+.choice[aria-pressed="true"] {
+  background: color-mix(in srgb, var(--primary) 16%, var(--card));
+  box-shadow: inset 0 0 0 2px var(--primary);
+}
 
 /* A basket that has gone still has news to read, so it isn't faded. */
-.choice:disabled { border-style: dashed; background: none; box-shadow: none; opacity: 1 }
+.choice:disabled { background: none; opacity: 1 }
 
 .contents { display: grid; flex: 1; gap: 0.15rem }
 .order { display: flex; align-items: center; justify-content: space-between; gap: 0.4rem }
@@ -62,4 +65,5 @@ input[type="range"] { display: block; width: 100%; margin: 0 }
 
 .standing.good { background: #cfeec4; color: #17561f }
 .send { width: 100%; min-height: 2.75rem; margin-top: 0.5rem; font-size: 1.1rem; font-weight: 700 }
-.send[aria-disabled="true"] { opacity: 0.5 }
+[aria-disabled="true"] { opacity: 0.5 }
+.retries { display: grid; grid-template-columns: 1fr 1fr; gap: 0.4rem }

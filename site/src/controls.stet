@@ -1,4 +1,5 @@
 // The three steps of a turn: tighten, choose and push.
+import icons { Icon }
 import ./game
 import ./picture/baskets { Basket }
 import ./rules/cable { slackest, tightest }
@@ -39,7 +40,7 @@ view Choice(basket: Size) {
     disabled={game.round.is_sent(basket)}
     on.click={game.choose(basket)}
   >
-    <svg viewBox="-24 2 48 48" aria-hidden="true">
+    <svg viewBox="-28 -7 56 56" aria-hidden="true">
       <Basket level={game.round.level} basket={basket}/>
     </svg>
     <span class="contents">
@@ -77,4 +78,13 @@ pub view Pusher() {
       "Push"
     </button>
   </section>
+}
+
+pub view Retries() {
+  <div class="retries">
+    <button aria-disabled={not game.can_take_back} on.click={game.take_back()}>
+      <Icon name={icons.undo_2}/>"Take back"
+    </button>
+    <button on.click={game.start_over()}><Icon name={icons.rotate_ccw}/>"Start over"</button>
+  </div>
 }

@@ -11,7 +11,7 @@ pub fn settle(tab: BrowserTab) {
   while tab.count(css(".rolling")) > 0 { wait(500ms) }
 }
 
-pub fn send(tab: BrowserTab, basket: Str, notch: Int, strength: Int) {
+pub fn take_turn(tab: BrowserTab, basket: Str, notch: Int, strength: Int) {
   tab.click(css(".choice", showing: basket))
   launch(tab, notch, strength)
   settle(tab)

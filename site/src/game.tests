@@ -1,0 +1,81 @@
+import test_tabs { css, open_tab, wait }
+import ./helpers { launch, news, orders, settle, take_turn }
+
+with test_tabs
+
+test "the near basket, sent first, bars the way to the far platform" {
+  tab = open_tab("/?puzzle=2")
+  take_turn(tab, "honey", notch: 11, strength: 46)
+  expect news(tab) == "It has clamped on. With 1 basket to go, the line has further to sink."
+  take_turn(tab, "bread", notch: 11, strength: 100)
+  expect orders(tab) == ["Fern's honey delivered", "Hazel's bread too short"]
+  expect news(tab) == "1 of 2 orders delivered. Take a basket back, and try again."
+}
+
+test "baskets that hang too high are brought into reach by a later one" {
+  tab = open_tab("/?puzzle=3")
+  take_turn(tab, "eggs", notch: 3, strength: 68)
+  take_turn(tab, "carrots", notch: 1, strength: 52)
+  tab.type("Tighten the line", "6")
+  expect orders(tab) == ["Hazel's carrots too high", "Sid's pumpkin", "Otis's eggs too high"]
+  take_turn(tab, "pumpkin", notch: 6, strength: 26)
+  expect orders(tab)
+    == ["Hazel's carrots delivered", "Sid's pumpkin delivered", "Otis's eggs delivered"]
+}
+
+test "a basket that was in reach isn't delivered if a later one drags it out" {
+  tab = open_tab("/?puzzle=6")
+  take_turn(tab, "bread", notch: 1, strength: 73)
+  expect orders(tab)[0] == "Otis's bread in reach"
+  take_turn(tab, "Sandbag", notch: 1, strength: 100)
+  expect news(tab).starts_with("It stopped against the basket ahead.")
+  take_turn(tab, "eggs", notch: 1, strength: 100)
+  expect orders(tab) == ["Otis's bread too low", "Hazel's eggs too far", "Sandbag"]
+}
+
+test "taking a basket back restores the winch, the choice and the push" {
+  tab = open_tab("/?puzzle=3")
+  take_turn(tab, "eggs", notch: 3, strength: 68)
+  take_turn(tab, "pumpkin", notch: 9, strength: 30)
+  tab.type("Tighten the line", "20")
+  tab.click("Take back")
+  expect tab.texts(css("h3 b")) == ["notch 9", "strength 30"] and tab.count(css(".rider")) == 1
+  expect tab.texts(css(".choice[aria-pressed=true] .order")) == ["Sid's pumpkin"]
+  tab.click("Take back")
+  expect tab.texts(css("h3 b")) == ["notch 3", "strength 68"] and tab.count(css(".rider")) == 0
+  expect tab.attribute("Take back", "aria-disabled") == "true"
+}
+
+test "a trip can be interrupted, and leaves nothing behind" {
+  tab = open_tab("/?puzzle=2")
+  launch(tab, notch: 10, strength: 70)
+  wait(500ms)
+  expect tab.count(css(".rider")) == 1
+  tab.click(each("Take back", "Start over", "3. That sinking feeling"))
+  wait(5s)
+  expect tab.count(css(".rider")) == 0 and tab.attribute("Take back", "aria-disabled") == "true"
+}
+
+test "a double click sends one basket" {
+  tab = open_tab("/?puzzle=3")
+  tab.double_click("Push")
+  settle(tab)
+  expect tab.count(css(".rider")) == 1
+}
+
+test "a basket that blocks the station says so" {
+  tab = open_tab("/?puzzle=2")
+  take_turn(tab, "honey", notch: 20, strength: 5)
+  expect news(tab) == "That one is blocking the station. Take it back, and push harder."
+  expect tab.attribute("Push", "aria-disabled") == "true"
+}
+
+test "the address chooses the puzzle, and a wrong one gives the first" {
+  tab = open_tab("/?puzzle={each("0", "11", "x", "")}")
+  expect tab.texts(css("h2")) == ["First delivery"]
+  tab.click("4. Good neighbors")
+  expect orders(tab) == ["Pip's cheese", "Fern's berries", "Hazel's apples"]
+  expect tab.texts(css(".weight")) == ["4 kg", "6 kg"]
+  tab.back()
+  expect orders(tab) == ["Sid's apples"]
+}

@@ -1,0 +1,24 @@
+nav { display: flex; flex-wrap: wrap; gap: 0.25rem }
+
+a {
+  display: grid;
+  place-content: center;
+  justify-items: center;
+  min-width: 2.5rem;
+  height: 2.5rem;
+  border: 1px solid var(--border);
+  border-radius: 0.7rem;
+  background: var(--card);
+  color: inherit;
+  font-weight: 700;
+  line-height: 1.2;
+  text-decoration: none;
+}
+
+a:hover { border-color: var(--primary) }
+a[aria-current] { border-color: var(--primary); background: var(--primary); color: var(--primary-foreground) }
+
+@media (max-width: 50rem) {
+  nav { order: 1; flex-wrap: nowrap; width: 100%; gap: 0.15rem }
+  a { flex: 1; min-width: 0; border-radius: 0.5rem }
+}
