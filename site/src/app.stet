@@ -2,6 +2,7 @@ import ./controls { Baskets, Pusher, Retries, Winch }
 import ./game
 import ./picture/scene { Scene }
 import ./route { Trail }
+import ./spyglass { Spyglass }
 import ./words
 
 view Page() {
@@ -16,7 +17,11 @@ view Page() {
         <p>{route.puzzle.story}</p>
       </hgroup>
       <div class="stage">
-        <Scene round={game.round} chosen={game.chosen}/>
+        <Scene
+          round={game.round}
+          chosen={game.chosen}
+          ghost={if game.forecast is none { game.last_try } else { game.forecast }}
+        />
         <p class="news" role="status">{words.news(game.round)}</p>
       </div>
       <div class="panel">
@@ -24,6 +29,7 @@ view Page() {
         <Baskets/>
         <Pusher/>
         <Retries/>
+        <Spyglass/>
       </div>
     </main>
   </div>

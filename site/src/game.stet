@@ -5,6 +5,7 @@ import ./rules/cable { Tension }
 import ./rules/puzzle { starting_tension }
 import ./rules/round { Round }
 import ./rules/run { Push }
+import ./settings
 
 // Baskets run a little faster than they really would, so that nobody has to wait long.
 const playback_rate = 1.3
@@ -14,6 +15,9 @@ data Turn { round: Round, picked: Size = 0, push: Push = 40 }
 
 var turn = first_turn()
 var history = undo.History<Turn>.new()
+
+// This is how things stood before a basket was taken back, for someone who's aiming by eye.
+pub var last_try: Round? = none
 
 pub live round = @turn.round
 pub live push = @turn.push
@@ -28,11 +32,18 @@ pub live chosen = if @round.is_sent(@turn.picked) {
 pub live can_send = @chosen is some(basket) and @round.can_send(basket)
 pub live can_take_back = @history.can_undo()
 
+pub live forecast = if settings.has_spyglass and @chosen is some(basket) {
+  @round.after(basket, @push)
+} else {
+  none
+}
+
 fn first_turn() -> Turn { Turn { round: Round(route.puzzle.level, starting_tension) } }
 
 pub fn start_over() {
   @turn = first_turn()
   @history.clear()
+  @last_try = none
 }
 
 task follow_route {
@@ -52,10 +63,16 @@ pub fn aim(strength: Push) { @turn.push = strength }
 pub fn send() {
   basket = @chosen else return
   before = Turn { ..@turn, picked: basket }
-  if @turn.round.send(basket, @push) { @history.record(before) }
+  if not @turn.round.send(basket, @push) { return }
+  @history.record(before)
+  @last_try = none
 }
 
-pub fn take_back() { @history.undo(edit @turn) }
+pub fn take_back() {
+  if not @can_take_back { return }
+  @last_try = if @round.is_rolling() { none } else { some(@round) }
+  @history.undo(edit @turn)
+}
 
 task roll {
   run while @round.is_rolling()

@@ -20,3 +20,10 @@ pub fn take_turn(tab: BrowserTab, basket: Str, notch: Int, strength: Int) {
 pub fn news(tab: BrowserTab) -> Text { tab.texts(css(".news")).join("") }
 
 pub fn orders(tab: BrowserTab) -> List<Text> { tab.texts(css(".order")) }
+
+// Returns where each of these things is drawn.
+pub fn places(tab: BrowserTab, selector: Str) -> List<Text> {
+  List.filled_by(tab.count(css(selector)), i => {
+    tab.attribute(css(":nth-child({i + 1} of {selector})"), "transform") else ""
+  })
+}

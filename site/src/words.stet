@@ -24,6 +24,16 @@ pub fn standing(round: Round, order: Order) -> Text? {
   verdict_name(try round.verdict(order))
 }
 
+// Lists how the orders on the cable would stand after a push.
+pub fn forecast(round: Round) -> Text {
+  standings = round.level.orders.filter_map(order => {
+    some("{order_name(order)} {verdict_name(try round.verdict(order))}")
+  })
+
+  if standings.is_empty() { return "After this push: only the sandbag on the line." }
+  "After this push: {standings.join(", ")}."
+}
+
 pub fn news(round: Round) -> Text {
   if round.is_won() { return "Everybody can reach their shopping!" }
   if round.is_over() {

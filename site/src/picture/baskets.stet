@@ -1,6 +1,11 @@
 // A basket and the shopping in it, drawn with its pulley at the origin.
-import ../rules/level { Good, Level }
+import ../rules/level { Good, Level, Order }
 import ./frame
+
+const tub = "M-19 24h38l-4 20q-1 3 -4 3h-22q-3 0 -4 -3Z"
+const sack = "M-7 11h14l-3 7q16 10 16 21q0 8 -9 8h-22q-9 0 -9 -8q0 -11 16 -21Z"
+const whole_tag = "M0 -6a6 6 0 0 1 0 12a6 6 0 0 1 0 -12"
+const right_half = "M0 -6a6 6 0 0 1 0 12"
 
 pub view Basket(level: Level, basket: Size) {
   live contents = level.contents(basket)
@@ -12,26 +17,38 @@ pub view Basket(level: Level, basket: Size) {
     for i, order in @contents key i {
       <g transform="translate({spread(i, @contents.size, 16.0)} 20)"><Goods good={order.good}/></g>
     }
-    <path class="wicker" d="M-19 24h38l-4 20q-1 3 -4 3h-22q-3 0 -4 -3Z"/>
+    <path class="wicker" d={tub}/>
     <path class="weave" d="M-17 32h34M-15 40h30M-9 25l1 21M9 25l-1 21"/>
     <rect class="wicker" x="-21" y="22" width="42" height="5" rx="2.5"/>
-    <g transform="translate(0 {frame.tag_drop})">
-      // A shared basket has a tag in two colors, so that it still has just one middle.
-      for i, order in @contents key i {
-        <path
-          class="tag of-{order.platform.villager.name}"
-          d={if i == 0 { whole_tag } else { right_half }}
-        />
-      }
-      <circle class="tag-rim" r="6.5"/>
-      <circle r="1.5" fill="#fff"/>
-    </g>
+    <Tag contents={@contents}/>
   }
   <circle class="pulley" r="5"/>
 }
 
-const whole_tag = "M0 -6a6 6 0 0 1 0 12a6 6 0 0 1 0 -12"
-const right_half = "M0 -6a6 6 0 0 1 0 12"
+pub view Outline(level: Level, basket: Size) {
+  live contents = level.contents(basket)
+
+  if @contents.is_empty() {
+    <path class="faint" d="M0 0v11{sack}"/>
+  } else {
+    <path class="faint" d="M-19 24L0 0L19 24{tub}"/>
+    <Tag contents={@contents}/>
+  }
+}
+
+// A shared basket has a tag in two colors, so that it still has just one middle.
+view Tag(contents: [Order]) {
+  <g transform="translate(0 {frame.tag_drop})">
+    for i, order in contents key i {
+      <path
+        class="tag of-{order.platform.villager.name}"
+        d={if i == 0 { whole_tag } else { right_half }}
+      />
+    }
+    <circle class="tag-rim" r="6.5"/>
+    <circle r="1.5" fill="#fff"/>
+  </g>
+}
 
 // Returns where to put one of several things in a row that's centered on zero.
 pub fn spread(index: Size, count: Size, gap: F64) -> F64 {
@@ -40,7 +57,7 @@ pub fn spread(index: Size, count: Size, gap: F64) -> F64 {
 
 view Sandbag() {
   <path class="rope" d="M0 0v16"/>
-  <path class="sack" d="M-7 11h14l-3 7q16 10 16 21q0 8 -9 8h-22q-9 0 -9 -8q0 -11 16 -21Z"/>
+  <path class="sack" d={sack}/>
   <path class="rope" d="M-5 18h10"/>
   <text class="stencil" y="40">"SAND"</text>
 }

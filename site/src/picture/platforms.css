@@ -1,6 +1,7 @@
 .planks { fill: var(--planks); stroke: #6b4528; stroke-width: 1.5 }
 .brace { fill: none; stroke: var(--bark); stroke-width: 5; stroke-linejoin: round }
-.bubble { fill: #fffdf6 }
+.board { fill: #fffdf6; stroke: var(--own); stroke-width: 1.5 }
+.cord { stroke: var(--own); stroke-width: 1.5 }
 .nameplate { fill: var(--own) }
 .name { fill: #fff; font-size: 14px; font-weight: 700; text-anchor: middle }
 
@@ -13,4 +14,5 @@
   transition: fill 0.2s, fill-opacity 0.2s;
 }
 
+.ring.promised { fill-opacity: 0.6; stroke-width: 4; stroke-dasharray: none }
 .ring.filled { fill: #ffe680; fill-opacity: 0.75; stroke-dasharray: none }

@@ -2,12 +2,13 @@
 import ../rules/cable { Tension, drop, span }
 import ../rules/round { Round }
 import ./animals { Badger }
-import ./baskets { Basket }
+import ./baskets { Basket, Outline }
 import ./forest { Backdrop, Foliage, Hut, Trunk }
 import ./frame
 import ./platforms { Deck, Planks, Ring }
 
-pub view Scene(round: Round, chosen: Size?) {
+// `ghost` is another state of the same round, to be drawn in outline.
+pub view Scene(round: Round, chosen: Size?, ghost: Round?) {
   live platforms = round.level.platforms()
 
   <svg viewBox="0 0 {frame.width} {frame.height}" role="img" aria-label="The cable and the village">
@@ -19,8 +20,13 @@ pub view Scene(round: Round, chosen: Size?) {
     <Stations tension={round.tension}/>
     for i, platform in @platforms key i { <Deck round={round} platform={platform}/> }
     for i, platform in @platforms key i {
-      <Ring platform={platform} is_filled={round.is_served(platform)}/>
+      <Ring
+        platform={platform}
+        is_filled={round.is_served(platform)}
+        is_promised={ghost?.is_served(platform) else false}
+      />
     }
+    if ghost is some(outlined) { <Ghost round={outlined}/> }
     <Line round={round}/>
     <Waiting round={round} chosen={if round.is_rolling() { none } else { chosen }}/>
   </svg>
@@ -37,6 +43,19 @@ view Line(round: Round) {
       </g>
     </g>
   }
+}
+
+view Ghost(round: Round) {
+  live line = round.cable()
+
+  <g class="ghosts">
+    <polyline points={frame.outline(@line)}/>
+    for rider in round.riders key rider.basket {
+      <g class="outline" transform="translate({frame.point(@line, rider.at)})">
+        <Outline level={round.level} basket={rider.basket}/>
+      </g>
+    }
+  </g>
 }
 
 // The chosen basket is hooked on the cable, and the others hang under the station.

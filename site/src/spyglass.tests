@@ -1,0 +1,34 @@
+import test_tabs { css, open_tab }
+import ./helpers { places, settle, take_turn }
+
+with test_tabs
+
+test "the spyglass shows where every basket will really end up" {
+  tab = open_tab("/?puzzle=3")
+  take_turn(tab, "eggs", notch: 3, strength: 68)
+  tab.click(css(".choice", showing: "pumpkin"))
+  tab.type("Tighten the line", "6")
+  tab.type("Give it a push", "37")
+  expect tab.texts(css(".forecast"))
+    == ["After this push: Sid's pumpkin in reach, Otis's eggs in reach."]
+  expect tab.count(css(".ring.promised")) == 2 and tab.count(css(".ring.filled")) == 0
+  (before, foreseen) = (places(tab, ".rider"), places(tab, ".outline"))
+  tab.click("Push")
+  settle(tab)
+  expect places(tab, ".rider") == foreseen and foreseen[0] != before[0]
+}
+
+test "with the spyglass off, only a try that was taken back is outlined" {
+  tab = open_tab("/")
+  expect tab.count(css(".outline")) == 1
+  tab.click("Spyglass")
+  expect tab.count(css(".outline")) == 0
+  take_turn(tab, "apples", notch: 5, strength: 40)
+  tab.click("Take back")
+  tab.type("Give it a push", "90")
+  expect places(tab, ".outline") == ["translate(405,229.8)"]
+  tab.click(each("Push", "Start over"))
+  expect tab.count(css(".outline")) == 0
+  tab.reload()
+  expect not tab.is_checked("Spyglass")
+}
