@@ -1,6 +1,7 @@
 import ./controls { Baskets, Pusher, Retries, Winch }
 import ./game
 import ./picture/scene { Scene }
+import ./prize { Prize }
 import ./route { Trail }
 import ./spyglass { Spyglass }
 import ./words
@@ -27,7 +28,7 @@ view Page() {
       <div class="panel">
         <Winch/>
         <Baskets/>
-        <Pusher/>
+        if game.round.is_won() { <Prize/> } else { <Pusher/> }
         <Retries/>
         <Spyglass/>
       </div>

@@ -1,6 +1,8 @@
 // The state of the game that's being played.
 import extra/undo
+import ./progress
 import ./route
+import ./rules/acorns { Effort }
 import ./rules/cable { Tension }
 import ./rules/puzzle { starting_tension }
 import ./rules/round { Round }
@@ -15,6 +17,7 @@ data Turn { round: Round, picked: Size = 0, push: Push = 40 }
 
 var turn = first_turn()
 var history = undo.History<Turn>.new()
+var effort = Effort {}
 
 // This is how things stood before a basket was taken back, for someone who's aiming by eye.
 pub var last_try: Round? = none
@@ -31,6 +34,7 @@ pub live chosen = if @round.is_sent(@turn.picked) {
 
 pub live can_send = @chosen is some(basket) and @round.can_send(basket)
 pub live can_take_back = @history.can_undo()
+pub live earned = acorns.earned(@round, @effort)
 
 pub live forecast = if settings.has_spyglass and @chosen is some(basket) {
   @round.after(basket, @push)
@@ -43,6 +47,7 @@ fn first_turn() -> Turn { Turn { round: Round(route.puzzle.level, starting_tensi
 pub fn start_over() {
   @turn = first_turn()
   @history.clear()
+  @effort = Effort {}
   @last_try = none
 }
 
@@ -65,6 +70,7 @@ pub fn send() {
   before = Turn { ..@turn, picked: basket }
   if not @turn.round.send(basket, @push) { return }
   @history.record(before)
+  @effort.pushes += 1
   @last_try = none
 }
 
@@ -84,5 +90,13 @@ task roll {
     // A hidden tab gets no frames, so a long gap counts as a short one.
     @turn.round.roll_for(min(now - last_frame, 50.0) / 1000.0 * playback_rate)
     last_frame = now
+    if @round.is_won() { progress.award(route.stop, @earned) }
   }
+}
+
+// The spyglass is on to begin with, so it only counts from the first push until the last has ended.
+task notice_spyglass {
+  run while settings.has_spyglass and @effort.pushes > 0 and not @round.is_over()
+
+  @effort.has_peeked = true
 }

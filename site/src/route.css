@@ -15,10 +15,12 @@ a {
   text-decoration: none;
 }
 
+.acorns { --acorn-width: 0.55rem; display: flex; gap: 1px }
 a:hover { border-color: var(--primary) }
 a[aria-current] { border-color: var(--primary); background: var(--primary); color: var(--primary-foreground) }
 
 @media (max-width: 50rem) {
   nav { order: 1; flex-wrap: nowrap; width: 100%; gap: 0.15rem }
   a { flex: 1; min-width: 0; border-radius: 0.5rem }
+  .acorns { --acorn-width: 0.42rem; gap: 0 }
 }

@@ -3,6 +3,7 @@ import ../rules/cable { Tension, drop, span }
 import ../rules/round { Round }
 import ./animals { Badger }
 import ./baskets { Basket, Outline }
+import ./confetti { Confetti }
 import ./forest { Backdrop, Foliage, Hut, Trunk }
 import ./frame
 import ./platforms { Deck, Planks, Ring }
@@ -29,6 +30,7 @@ pub view Scene(round: Round, chosen: Size?, ghost: Round?) {
     if ghost is some(outlined) { <Ghost round={outlined}/> }
     <Line round={round}/>
     <Waiting round={round} chosen={if round.is_rolling() { none } else { chosen }}/>
+    if round.is_won() { <Confetti/> }
   </svg>
 }
 

@@ -1,0 +1,71 @@
+import test_tabs { BrowserTab, css, open_tab, wait }
+import ./helpers { launch, settle, take_turn }
+
+with test_tabs
+
+fn win_first(tab: BrowserTab) { take_turn(tab, "apples", notch: 16, strength: 66) }
+
+fn awards(tab: BrowserTab) -> List<Text> { tab.texts(css("li:has(.earned)")) }
+
+fn saved_acorns(tab: BrowserTab, number: Int) -> Size {
+  tab.count(css("nav a[href='?puzzle={number}'] .earned"))
+}
+
+test "acorns from different attempts add up, and outlast a reload" {
+  tab = open_tab("/")
+  win_first(tab)
+  expect awards(tab) == ["Every order in reach", "No basket taken back"]
+  expect saved_acorns(tab, 1) == 2 and saved_acorns(tab, 2) == 0
+  tab.click("Spyglass")
+  tab.click("Start over")
+  take_turn(tab, "apples", notch: 16, strength: 20)
+  tab.click("Take back")
+  win_first(tab)
+  expect awards(tab) == ["Every order in reach", "Judged by eye"]
+  tab.reload()
+  expect saved_acorns(tab, 1) == 3
+}
+
+test "a look through the spyglass between pushes isn't by eye, but one after the win is" {
+  tab = open_tab("/?puzzle=2")
+  tab.click("Spyglass")
+  take_turn(tab, "bread", notch: 12, strength: 72)
+  peeks = each(false, true)
+  if peeks {
+    for _ in 0..2 { tab.click("Spyglass") }
+  }
+
+  take_turn(tab, "honey", notch: 11, strength: 44)
+  tab.click("Spyglass")
+  expect awards(tab).has("Judged by eye") == not peeks
+  expect saved_acorns(tab, 2) == if peeks { 2 } else { 3 }
+}
+
+test "a miss earns nothing, and nor does a good push that's abandoned" {
+  tab = open_tab("/")
+  take_turn(tab, "apples", notch: 16, strength: 20)
+  expect awards(tab).is_empty()
+  tab.click("Start over")
+  launch(tab, notch: 16, strength: 66)
+  tab.click("2. No overtaking")
+  wait(5s)
+  expect tab.count(css(".earned")) == 0
+}
+
+test "two tabs that win at once keep each other's acorns" {
+  (first, second) = (open_tab("/"), open_tab("/?puzzle=2"))
+  take_turn(second, "bread", notch: 12, strength: 72)
+  launch(first, notch: 16, strength: 66)
+  launch(second, notch: 11, strength: 44)
+  settle(first)
+  settle(second)
+  first.reload()
+  expect saved_acorns(first, 1) == 2 and saved_acorns(first, 2) == 2
+}
+
+test "a win leads on to the next puzzle" {
+  tab = open_tab("/")
+  win_first(tab)
+  tab.click("Next puzzle")
+  expect tab.texts(css("h2")) == ["No overtaking"] and tab.count(css(".rider")) == 0
+}
