@@ -90,7 +90,7 @@ task roll {
     // A hidden tab gets no frames, so a long gap counts as a short one.
     @turn.round.roll_for(min(now - last_frame, 50.0) / 1000.0 * playback_rate)
     last_frame = now
-    if @round.is_won() { progress.award(route.stop, @earned) }
+    if @round.is_won() and route.stop is :village(number) { progress.award(number, @earned) }
   }
 }
 

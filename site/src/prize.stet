@@ -2,7 +2,6 @@
 import ./game
 import ./picture/acorn { Acorn }
 import ./route
-import ./rules/village { puzzles }
 
 pub view Prize() {
   <section aria-label="Acorns earned">
@@ -20,9 +19,8 @@ pub view Prize() {
         advice="Next time, try without the spyglass"
       />
     </ul>
-    if route.stop < puzzles.size {
-      <a class="button primary" href="?puzzle={route.stop + 1}">"Next puzzle"</a>
-    }
+    (label, address) = route.onward()
+    <a class="button primary" href={address} autofocus>{label}</a>
   </section>
 }
 

@@ -48,6 +48,10 @@ pub fn Level.weight(self, basket: Size) -> Kilos {
   wicker_kilos + @baskets[basket].sand + @contents(basket).sum(order => order.good.kilos)
 }
 
+pub fn Level.total_weight(self) -> Kilos {
+  List.filled_by(@baskets.size, basket => @weight(basket)).sum()
+}
+
 pub fn Level.orders_for(self, platform: Platform) -> List<Order> {
   @orders.filter(order => order.platform == platform)
 }
