@@ -15,9 +15,9 @@ main {
   align-items: start;
 }
 
-hgroup { grid-area: title }
-h2 { margin: 0; font-family: var(--font-heading); font-size: 1.35rem }
-hgroup p { margin: 0; font-size: 1rem }
+.heading { display: flex; flex-wrap: wrap; grid-area: title; align-items: center }
+h2 { margin: 0 auto 0 0; font-family: var(--font-heading); font-size: 1.35rem }
+.heading p { width: 100%; margin: 0; color: var(--muted-foreground); font-size: 1rem }
 
 .stage {
   grid-area: stage;

@@ -1,5 +1,7 @@
 import ./controls { Baskets, Pusher, Retries, Winch }
 import ./game
+import ./help { HintButton, RulesButton }
+import ./keys
 import ./picture/scene { Scene }
 import ./prize { Prize }
 import ./route { Trail }
@@ -7,16 +9,18 @@ import ./spyglass { Spyglass }
 import ./words
 
 view Page() {
-  <div class="page">
+  <div class="page" on.keydown={keys.press(event)}>
     <header>
       <h1>"Treetop Zip Deliveries"</h1>
       <Trail/>
     </header>
     <main>
-      <hgroup>
+      <div class="heading">
         <h2>{route.puzzle.title}</h2>
+        <HintButton/>
+        <RulesButton/>
         <p>{route.puzzle.story}</p>
-      </hgroup>
+      </div>
       <div class="stage">
         <Scene
           round={game.round}

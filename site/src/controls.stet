@@ -1,6 +1,7 @@
 // The three steps of a turn: tighten, choose and push.
 import icons { Icon }
 import ./game
+import ./keys
 import ./picture/baskets { Basket }
 import ./rules/cable { slackest, tightest }
 import ./rules/run { gentlest, hardest }
@@ -17,6 +18,7 @@ pub view Winch() {
       disabled={game.round.is_rolling() or game.round.is_over()}
       value={game.round.tension}
       on.input={game.wind(value)}
+      on.keydown={keys.keep_arrows(event)}
     />
     <p class="ends" aria-hidden="true"><span>"slack"</span><span>"tight"</span></p>
   </section>
@@ -70,6 +72,7 @@ pub view Pusher() {
       max={hardest}
       value={game.push}
       on.input={game.aim(value)}
+      on.keydown={keys.keep_arrows(event)}
     />
     <p class="ends" aria-hidden="true"><span>"gentle"</span><span>"hard"</span></p>
 

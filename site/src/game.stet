@@ -61,6 +61,12 @@ pub fn choose(basket: Size) {
   if @round.waiting().has(basket) { @turn.picked = basket }
 }
 
+pub fn choose_next() {
+  current = @chosen else return
+  waiting = @round.waiting()
+  choose(waiting.first_where(basket => basket > current) else waiting[0])
+}
+
 pub fn wind(tension: Tension) { @turn.round.wind(tension) }
 
 pub fn aim(strength: Push) { @turn.push = strength }

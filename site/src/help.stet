@@ -1,0 +1,62 @@
+// The hint for a puzzle, and the rules of the game.
+import icons { Icon }
+import widgets/dialog { Dialog }
+import widgets/shortcuts
+import ./keys
+import ./route
+import ./words
+
+pub view HintButton() {
+  var is_open = false
+
+  <button class="ghost" on.click={@is_open = true}><Icon name={icons.lightbulb}/>"Hint"</button>
+  if @is_open {
+    <Dialog aria-label="Hint" on.close={@is_open = false}>
+      <h2>{route.puzzle.title}</h2>
+      <p class="hint">{route.puzzle.hint}</p>
+      <details>
+        <summary>"Show me a whole solution"</summary>
+        <ol>
+          for i, move in route.puzzle.solution key i {
+            name = words.basket_name(route.puzzle.level, move.basket)
+            <li>"At notch {move.tension}, push {name} with strength {move.push}."</li>
+          }
+        </ol>
+      </details>
+      <button class="primary close" autofocus on.click={@is_open = false}>
+        "Back to the cable"
+      </button>
+    </Dialog>
+  }
+}
+
+pub view RulesButton() {
+  var is_open = false
+
+  <button class="ghost" on.click={@is_open = true}>
+    <Icon name={icons.book_open}/>"How to play"
+  </button>
+  if @is_open {
+    <Dialog aria-label="How to play" on.close={@is_open = false}>
+      <h2 tabindex="-1" autofocus>"How to play"</h2>
+      <ul>
+        <li>
+          "Send every basket. Each clamps on where it first stops, and none can pass another."
+        </li>
+        <li>
+          "Each basket deepens the sag. That lowers the earlier ones, and lets the next run further."
+        </li>
+        <li>"You can work the winch between pushes, but it locks when you make the last one."</li>
+        <li>
+          "An order is delivered if the middle of its basket's tag is in the ring of the same color, once the last basket has settled."
+        </li>
+        <li>
+          "A win earns an acorn. You get another for taking nothing back, and a third for playing without the spyglass."
+        </li>
+      </ul>
+      <h3>"Keys"</h3>
+      <shortcuts.Sheet commands={keys.commands}/>
+      <button class="primary close" on.click={@is_open = false}>"Back to the cable"</button>
+    </Dialog>
+  }
+}
