@@ -5,11 +5,12 @@ import ./keys
 import ./picture/scene { Scene }
 import ./prize { Prize }
 import ./route { Trail }
+import ./sling { Sling }
 import ./spyglass { Spyglass }
 import ./words
 
 view Page() {
-  <div class="page" on.keydown={keys.press(event)}>
+  <div class="page" on.keydown={keys.press(event)} on.keydown.escape={sling.cancel()}>
     <header>
       <h1>"Treetop Zip Deliveries"</h1>
       <Trail/>
@@ -22,11 +23,14 @@ view Page() {
         <p>{route.puzzle.story}</p>
       </div>
       <div class="stage">
-        <Scene
-          round={game.round}
-          chosen={game.chosen}
-          ghost={if game.forecast is none { game.last_try } else { game.forecast }}
-        />
+        <Sling>
+          <Scene
+            round={game.round}
+            chosen={game.chosen}
+            ghost={if game.forecast is none { game.last_try } else { game.forecast }}
+            on.choose={game.choose(value)}
+          />
+        </Sling>
         <p class="news" role="status">{words.news(game.round)}</p>
       </div>
       <div class="panel">

@@ -46,6 +46,9 @@ pub view RulesButton() {
         <li>
           "Each basket deepens the sag. That lowers the earlier ones, and lets the next run further."
         </li>
+        <li>
+          "To push, use the button, or drag left anywhere on the picture and let go. Escape calls a drag off."
+        </li>
         <li>"You can work the winch between pushes, but it locks when you make the last one."</li>
         <li>
           "An order is delivered if the middle of its basket's tag is in the ring of the same color, once the last basket has settled."

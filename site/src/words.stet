@@ -43,7 +43,7 @@ pub fn news(round: Round) -> Text {
 
   if round.is_rolling() { return "There it goes…" }
   if round.riders.is_empty() {
-    return "Tighten the line, choose a basket and give it a push."
+    return "Set the line and choose a basket. Then press Push, or drag left on the picture and let go."
   }
 
   if round.barrier() is none {

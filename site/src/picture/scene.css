@@ -5,6 +5,7 @@ svg {
 
 .cable { fill: none; stroke: var(--ink); stroke-width: 2.5; stroke-linejoin: round }
 .ghosts polyline { fill: none; stroke: var(--ink); stroke-width: 1.5; stroke-dasharray: 2 5; stroke-linecap: round }
+.spare { cursor: pointer }
 .winch { fill: none; stroke: #4a3523; stroke-width: 2.5; stroke-linecap: round }
 
 @media (prefers-reduced-motion: no-preference) {

@@ -9,7 +9,7 @@ import ./frame
 import ./platforms { Deck, Planks, Ring }
 
 // `ghost` is another state of the same round, to be drawn in outline.
-pub view Scene(round: Round, chosen: Size?, ghost: Round?) {
+pub view Scene(round: Round, chosen: Size?, ghost: Round?, on.choose: Size) {
   live platforms = round.level.platforms()
 
   <svg viewBox="0 0 {frame.width} {frame.height}" role="img" aria-label="The cable and the village">
@@ -29,7 +29,11 @@ pub view Scene(round: Round, chosen: Size?, ghost: Round?) {
     }
     if ghost is some(outlined) { <Ghost round={outlined}/> }
     <Line round={round}/>
-    <Waiting round={round} chosen={if round.is_rolling() { none } else { chosen }}/>
+    <Waiting
+      round={round}
+      chosen={if round.is_rolling() { none } else { chosen }}
+      on.choose={on.choose(value)}
+    />
     if round.is_won() { <Confetti/> }
   </svg>
 }
@@ -61,9 +65,13 @@ view Ghost(round: Round) {
 }
 
 // The chosen basket is hooked on the cable, and the others hang under the station.
-view Waiting(round: Round, chosen: Size?) {
+view Waiting(round: Round, chosen: Size?, on.choose: Size) {
   for place, basket in round.waiting().filter(it => it != chosen) key basket {
-    <g transform="translate({24 + 36 * place} {frame.y(0) + 63.0}) scale(0.8)">
+    <g
+      class="spare"
+      transform="translate({24 + 36 * place} {frame.y(0) + 63.0}) scale(0.8)"
+      on.pointerdown={on.choose(basket)}
+    >
       <Basket level={round.level} basket={basket}/>
     </g>
   }

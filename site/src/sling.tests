@@ -1,0 +1,74 @@
+import test_tabs { BrowserTab, css, open_blank_tab, open_tab, wait }
+import ./helpers { orders, settle }
+
+with test_tabs
+
+// Moves the mouse to a place that's given in the picture's units.
+fn point(tab: BrowserTab, x: F64, y: F64) {
+  scale = tab.bounding_box(css(".sling")).width / 1040.0
+  tab.point_at(css(".sling"), x * scale, y * scale)
+}
+
+// This is a pull of 14 + 66 × 2.8.
+fn pull_back(tab: BrowserTab) {
+  point(tab, 700.0, 450.0)
+  tab.pointer_down()
+  point(tab, 501.2, 450.0)
+}
+
+fn strength(tab: BrowserTab) -> Text { tab.texts(css("h3 b"))[1] }
+
+test "dragging back aims, and letting go pushes" {
+  tab = open_tab("/")
+  tab.type("Tighten the line", "16")
+  pull_back(tab)
+  expect strength(tab) == "strength 66" and tab.texts(css(".band text")) == ["66"]
+  expect tab.count(css(".rider")) == 0
+  tab.pointer_up()
+  settle(tab)
+  expect orders(tab) == ["Sid's apples delivered"] and tab.count(css(".band")) == 0
+}
+
+test "a drag that's called off sends nothing, and leaves the strength as it was" {
+  tab = open_tab("/")
+  pull_back(tab)
+  match each("escape", "drag forward", "pointercancel", "contextmenu") {
+    "escape" => tab.press("escape")
+    "drag forward" => point(tab, 720.0, 450.0)
+    interruption => tab.fire_event(css(".sling"), interruption)
+  }
+
+  tab.pointer_up()
+  expect strength(tab) == "strength 40" and tab.count(css(".rider")) == 0
+}
+
+test "a key that pushes in the middle of a drag ends the drag" {
+  tab = open_tab("/?puzzle=3")
+  pull_back(tab)
+  tab.press("p")
+  settle(tab)
+  tab.pointer_up()
+  expect tab.count(css(".rider")) == 1
+}
+
+test "clicking a spare basket chooses it, and sends nothing" {
+  tab = open_tab("/?puzzle=3")
+  point(tab, 60.0, 215.0)
+  tab.pointer_down()
+  tab.pointer_up()
+  expect tab.texts(css(".choice[aria-pressed=true] .order")) == ["Otis's eggs"]
+  expect tab.count(css(".rider")) == 0
+}
+
+test "a finger can push on a phone, where the page fits" {
+  tab = open_blank_tab()
+  tab.add_touch_screen()
+  tab.resize(360, 740)
+  tab.visit("/?puzzle=10")
+  expect not tab.overflows_horizontally(css("html"))
+  tab.finger_down(css(".sling"), 300.0, 150.0)
+  for x in [280.0, 250.0, 220.0] { tab.finger_move(css(".sling"), x, 150.0) }
+  tab.finger_up()
+  wait(100ms)
+  expect tab.count(css(".rider")) == 1
+}
