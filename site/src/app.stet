@@ -6,6 +6,7 @@ import ./picture/scene { Scene }
 import ./prize { Prize }
 import ./route { Trail }
 import ./sling { Sling }
+import ./sound { SoundButton }
 import ./spyglass { Spyglass }
 import ./words
 
@@ -14,6 +15,7 @@ view Page() {
     <header>
       <h1>"Treetop Zip Deliveries"</h1>
       <Trail/>
+      <SoundButton/>
     </header>
     <main>
       <div class="heading">

@@ -45,3 +45,10 @@ test "a miss says which way it missed, and the winch can't mend it afterward" {
   expect tab.count(css(".ring.filled")) == 0 and tab.count(css(".sad")) == 1
   expect tab.is_disabled("Tighten the line")
 }
+
+test "sound stays off after a reload" {
+  tab = open_tab("/")
+  tab.click("Turn sound off")
+  tab.reload()
+  expect tab.is_visible("Turn sound on")
+}

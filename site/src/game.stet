@@ -8,6 +8,7 @@ import ./rules/puzzle { starting_tension }
 import ./rules/round { Round }
 import ./rules/run { Push }
 import ./settings
+import ./sound
 
 // Baskets run a little faster than they really would, so that nobody has to wait long.
 const playback_rate = 1.3
@@ -67,7 +68,10 @@ pub fn choose_next() {
   choose(waiting.first_where(basket => basket > current) else waiting[0])
 }
 
-pub fn wind(tension: Tension) { @turn.round.wind(tension) }
+pub fn wind(tension: Tension) {
+  @turn.round.wind(tension)
+  if @round.tension == tension { sound.ratchet(tension) }
+}
 
 pub fn aim(strength: Push) { @turn.push = strength }
 
@@ -77,6 +81,7 @@ pub fn send() {
   if not @turn.round.send(basket, @push) { return }
   @history.record(before)
   @effort.pushes += 1
+  sound.zip(@push)
   @last_try = none
 }
 
@@ -96,8 +101,15 @@ task roll {
     // A hidden tab gets no frames, so a long gap counts as a short one.
     @turn.round.roll_for(min(now - last_frame, 50.0) / 1000.0 * playback_rate)
     last_frame = now
-    if @round.is_won() and route.stop is :village(number) { progress.award(number, @earned) }
+    if not @round.is_rolling() { end_trip() }
   }
+}
+
+fn end_trip() {
+  sound.clamp()
+  if not @round.is_won() { return }
+  sound.cheer()
+  if route.stop is :village(number) { progress.award(number, @earned) }
 }
 
 // The spyglass is on to begin with, so it only counts from the first push until the last has ended.
