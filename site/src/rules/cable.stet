@@ -49,6 +49,11 @@ pub proof fn a_load_never_lifts_the_cable(cable: Cable, load: Load, at: Spot) {
   claim cable.carrying(load).depth(at) >= cable.depth(at)
 }
 
+pub proof fn a_load_deepens_the_whole_sag(cable: Cable, load: Load, at: Spot) {
+  require load.weight > 0 and 0 < load.at < span and 0 < at < span
+  claim cable.carrying(load).depth_in_hairs(at) > cable.depth_in_hairs(at)
+}
+
 pub proof fn tightening_never_lowers_the_cable(cable: Cable, tighter: Tension, at: Spot) {
   require tighter >= cable.tension
   claim Cable { ..cable, tension: tighter }.depth(at) <= cable.depth(at)

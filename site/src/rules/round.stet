@@ -74,10 +74,23 @@ pub fn Round.waiting(self) -> List<Size> {
   waiting
 }
 
-pub fn Round.is_over(self) -> Bool { not @is_rolling() and @waiting().is_empty() }
+pub fn Round.is_over(self) -> Bool {
+  claim result == (@trip is none and every basket in 0..@level.baskets.size { @is_sent(basket) })
+
+  not @is_rolling() and @waiting().is_empty()
+}
 
 // Returns the furthest that the next basket can go, or none if the last one left it no room.
 pub fn Round.barrier(self) -> Spot? {
+  // A basket is only ever cut short by touching another, or the bottom station.
+  claim if result is some(spot) {
+    spot == end_of_line or any rider in @riders { rider.at == spot + basket_width }
+  }
+
+  claim if result is none {
+    any rider in @riders { rider.at < basket_width }
+  }
+
   last = @riders.last() else return end_of_line
   Spot.of(last.at - basket_width)
 }
@@ -145,6 +158,12 @@ pub fn Round.roll_for(edit self, seconds: F64) {
 
 // Returns the round as it would be once this push had played out, or none if it would be refused.
 pub fn Round.after(self, basket: Size, push: Push) -> Round? {
+  claim (result is not none) == @can_send(basket)
+  claim if result is some(next) and @barrier() is some(barrier) {
+    spec stop = Run { cable: @cable(), weight: @level.weight(basket), push }.stop(barrier)
+    not next.is_rolling() and next.riders == @riders + [Rider { basket, at: stop }]
+  }
+
   var next = copy self
   if not next.send(basket, push) { return none }
   next.roll(span)
