@@ -37,9 +37,10 @@ html, body { background: var(--paper) }
 @media (prefers-color-scheme: dark) {
   :root {
     --paper: #131c1e;
-    --bark: #4f4452;
+    --card: #1a2729;
+    --bark: #62525a;
     --sky-top: #1b2547;
-    --sky-bottom: #4b4a72;
+    --sky-bottom: #5a5683;
     --sun: #d9d8e8;
     --far: #384465;
     --near: #2b3c55;

@@ -4,7 +4,7 @@
 .sloth { --fur: #8d7459 }
 .frog { --fur: #52a844; --belly: #e2f3b8 }
 .mouse { --fur: #b9b4bd }
-.badger { --fur: #55555f; --belly: #c9c9d0 }
+.badger { --fur: #74747f; --belly: #c9c9d0 }
 
 .fur { fill: var(--fur) }
 .belly { fill: var(--belly) }

@@ -96,7 +96,7 @@ pub view Badger() {
     <circle class="fur" cx="9" cy="-41" r="4"/>
     <Body/>
     <ellipse cy="-31" rx="11" ry="9.5" fill="#fff"/>
-    <path d="M-7 -39l3 11M7 -39l-3 11" stroke="#8b8b98" stroke-width="5" stroke-linecap="round"/>
+    <path d="M-7 -39l3 11M7 -39l-3 11" stroke="#9494a0" stroke-width="5" stroke-linecap="round"/>
     <Eyes/>
     <circle class="eye" cy="-26" r="2"/>
     <path class="arms" d="M-9 -19l-4 9M9 -19l12 -3"/>

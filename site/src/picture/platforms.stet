@@ -13,7 +13,7 @@ pub view Deck(round: Round, platform: Platform) {
     transform="translate({frame.villager_x(platform)} {frame.deck_y(platform)})"
   >
     <g transform="scale({frame.direction(platform)} 1)">
-      <Planks from={-1.6 * reach - 34.0} to={30.0}/>
+      <Planks from={-2.0 * reach - 30.0} to={30.0}/>
       <g transform="scale(1.15)">
         <Animal villager={platform.villager} mood={mood(round, platform)}/>
       </g>

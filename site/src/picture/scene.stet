@@ -86,6 +86,8 @@ view Stations(tension: Tension) {
   (top, bottom) = (frame.y(0), frame.y(drop))
 
   <path class="cable" d="M62 {top}H{frame.x(0)}M{frame.x(span)} {bottom}H1000"/>
+  // A bracket holds each end of the span.
+  <path class="bracket" d="M{frame.x(0)} {top}v-16H80M{frame.x(span)} {bottom}h20"/>
   <Hut x={52.0} y={top + 52.0}/>
   <g transform="translate(62 {top + 52.0})"><Planks from={-56.0} to={112.0}/></g>
   <g transform="translate(106 {top + 52.0})"><Badger/></g>

@@ -25,7 +25,7 @@ pub fn generate(number: Number) -> Puzzle {
     (level, solution) = draft(edit rng) else continue
     made = Puzzle {
       title: "Market no. {number}",
-      story: "The village is never the same twice. Pass this page's address on, and a friend gets this market too.",
+      story: "Everyone has moved house for market day. Send a friend this page's address, and they can try it too.",
       hint: "Serve them from far to near. The last push can be made at notch {solution[0].tension}.",
       level,
       solution,
