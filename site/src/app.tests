@@ -1,5 +1,5 @@
 import test_tabs { css, open_tab, wait }
-import ./helpers { launch, news, orders, settle, take_turn }
+import ./helpers { launch, news, orders, places, settle, take_turn }
 
 with test_tabs
 
@@ -51,4 +51,37 @@ test "sound stays off after a reload" {
   tab.click("Turn sound off")
   tab.reload()
   expect tab.is_visible("Turn sound on")
+}
+
+// At notch 6 the sag is the bending moment over 20 kg. The bread, 3 kg, stops where
+// 1120.2 - 0.425 x + 0.225 x (1 - x / 4000) = 0, at 3026. Alone, it's 378.3 + 221.1 deep there. The
+// honey, 4 kg, stops where 336.2 - 0.3885 x + 0.25 x (1 - x / 4000) = 0, at 1463, and adds 71.2 to
+// that. The honey itself is 182.9 + 324.8 + 53.4 deep.
+test "a second basket is drawn lowering the first, and the cable runs through both" {
+  tab = open_tab("/?puzzle=2")
+  take_turn(tab, "bread", notch: 6, strength: 71)
+  expect places(tab, ".rider") == ["translate(755.2,244.8)"]
+  take_turn(tab, "honey", notch: 6, strength: 41)
+  expect places(tab, ".rider") == ["translate(755.2,259)", "translate(442.6,237.2)"]
+  points = (tab.attribute(css("polyline.cable"), "points") else "").split(' ').list()
+  expect points.first() == "150,125" and points.last() == "950,225"
+  expect points.has("755.2,259") and points.has("442.6,237.2")
+}
+
+test "the dip travels with a rolling basket" {
+  tab = open_tab("/")
+  launch(tab, notch: 5, strength: 90)
+  var seen = Set<Text>()
+  for _ in 0..4 {
+    wait(300ms)
+    place = places(tab, ".rider")[0].replace("translate(", " ").replace(")", " ")
+    expect (tab.attribute(css("polyline.cable"), "points") else "").contains(place)
+    expect seen.add(place)
+  }
+}
+
+test "nothing that someone does at random breaks the page" {
+  set_time_limit(120s)
+  tab = open_tab("/?puzzle={each(1, 4, 10)}")
+  tab.run_random_steps(60)
 }

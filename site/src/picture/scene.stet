@@ -86,6 +86,7 @@ view Stations(tension: Tension) {
   (top, bottom) = (frame.y(0), frame.y(drop))
 
   <path class="cable" d="M62 {top}H{frame.x(0)}M{frame.x(span)} {bottom}H1000"/>
+
   // A bracket holds each end of the span.
   <path class="bracket" d="M{frame.x(0)} {top}v-16H80M{frame.x(span)} {bottom}h20"/>
   <Hut x={52.0} y={top + 52.0}/>
