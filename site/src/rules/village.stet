@@ -109,7 +109,7 @@ pub const puzzles: List<Puzzle> = [
     hint: "Serve them from far to near, and let the sandbag come to rest against Fern's basket.",
     level: packed(
       [
-        [order(:honey, :frog, 800, 530, side: :left)],
+        [order(:honey, :frog, 800, 530)],
         [order(:melon, :squirrel, 2620, 1030)],
         [order(:bread, :owl, 3400, 740)],
         [order(:berries, :mouse, 1880, 1000), order(:eggs, :sloth, 1730, 985, side: :left)],
