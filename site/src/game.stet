@@ -77,7 +77,7 @@ pub fn aim(strength: Push) { @turn.push = strength }
 
 pub fn send() {
   basket = @chosen else return
-  before = Turn { ..@turn, picked: basket }
+  before = copy @turn
   if not @turn.round.send(basket, @push) { return }
   @history.record(before)
   @effort.pushes += 1

@@ -79,3 +79,29 @@ test "the address chooses the puzzle, and a wrong one gives the first" {
   tab.back()
   expect orders(tab) == ["Sid's apples"]
 }
+
+test "a basket that reaches the bottom station says so" {
+  tab = open_tab("/?puzzle=2")
+  take_turn(tab, "bread", notch: 5, strength: 100)
+  expect news(tab).starts_with("It ran to the end of the line.")
+}
+
+test "a villager with two orders isn't content with one" {
+  tab = open_tab("/?puzzle=7")
+  take_turn(tab, "berries", notch: 12, strength: 68)
+  take_turn(tab, "carrots", notch: 7, strength: 48)
+  take_turn(tab, "melon", notch: 7, strength: 25)
+  expect orders(tab)
+    == ["Sid's carrots delivered", "Sid's melon too short", "Pip's berries delivered"]
+  expect tab.count(css(".sloth.sad")) == 1 and tab.count(css(".mouse.happy")) == 1
+  expect tab.count(css(".ring.filled")) == 1
+}
+
+test "tags have their owners' colors, and each deck shows its own orders" {
+  tab = open_tab("/?puzzle=4")
+  take_turn(tab, "berries", notch: 11, strength: 76)
+  owners = ["mouse", "frog", "squirrel"]
+  expect owners.map(owner => tab.count(css(".rider .tag.of-{owner}"))) == [0, 1, 1]
+  expect owners.map(owner => tab.count(css(".hooked .tag.of-{owner}"))) == [1, 0, 0]
+  expect owners.map(owner => tab.count(css(".of-{owner} .board ~ g"))) == [1, 1, 1]
+}
