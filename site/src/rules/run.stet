@@ -55,7 +55,6 @@ pub proof fn a_harder_push_never_stops_sooner(run: Run, harder: Push, barrier: S
   claim pushed.energy(stop) >= run.energy(stop) and stop >= run.stop(barrier)
 
   prove harder * harder >= run.push * run.push
-  prove pushed.energy_of_push() >= run.energy_of_push()
 }
 
 pub proof fn a_hanging_basket_never_shortens_a_run(run: Run, load: Load, barrier: Spot) {
