@@ -23,6 +23,14 @@ test "a pushed basket rolls, and clamps on in its own dip" {
   expect (tab.attribute(css("polyline.cable"), "points") else "").contains(" 405,229.8 ")
 }
 
+test "a basket clamps on at the same spot on a slow screen and a fast one" {
+  tab = open_tab("/")
+  tab.set_frame_rate(each(4, 30, 240))
+  tab.click("Turn sound off")
+  take_turn(tab, "apples", notch: 5, strength: 40)
+  expect places(tab, ".rider") == ["translate(405,229.8)"]
+}
+
 test "a basket in the ring is delivered, but not before it has stopped" {
   tab = open_tab("/")
   expect tab.texts(css(".weight")) == ["5 kg"]

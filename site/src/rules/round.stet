@@ -38,8 +38,51 @@ pub type Round {
       and @riders[@riders.size - 1].at <= trip.stop <= end_of_line
       and every earlier in 0..@riders.size - 1 { trip.stop + basket_width <= @riders[earlier].at }
   }
+  // These hold for whichever method the page calls, even one that's added later.
+  claim every method {
+    identical(@level, old @level) and clamped_baskets_stay(old self, self)
+  }
+  claim every method { trip_starts_at_a_push(old self, self) }
+  claim every method { trip_ends_at_its_stop(old self, self) }
+  claim every method {
+    if old (@is_rolling() or @is_over()) { @tension == old @tension }
+  }
+
+spec fn clamped_baskets_stay(before: Round, after: Round) -> Bool {
+  clamped = before.riders.size - if before.trip is none { 0 } else { 1 }
+  after.riders.size >= clamped and every i in 0..clamped { after.riders[i] == before.riders[i] }
+}
+
+// A basket only gets on the cable at the top station, bound for the place where it will first stop.
+spec fn trip_starts_at_a_push(before: Round, after: Round) -> Bool {
+  if before.trip is not none { return true }
+  trip = after.trip else return after.riders.size == before.riders.size
+  barrier = before.barrier() else return false
+  after.riders.size == before.riders.size + 1
+    and after.tension == before.tension
+    and after.riders[before.riders.size].at == 0
+    and trip.run.cable == before.cable()
+    and trip.run.weight == after.level.weight(after.riders[before.riders.size].basket)
+    and trip.stop == trip.run.stop(barrier)
+}
+
+// A rolling basket never goes back, and clamps on nowhere but at its trip's stop.
+spec fn trip_ends_at_its_stop(before: Round, after: Round) -> Bool {
+  trip = before.trip else return true
+  last = before.riders.size - 1
+  after.riders.size == before.riders.size
+    and after.riders[last].basket == before.riders[last].basket
+    and after.riders[last].at >= before.riders[last].at
+    and if after.trip is none {
+      after.riders[last].at == trip.stop
+    } else {
+      after.trip == some(trip)
+    }
+}
 
 pub fn Round.new(level: Level, tension: Tension) -> Round {
+  claim result.level == level and result.tension == tension and result.riders.is_empty()
+
   Round { level, tension, riders: [], trip: none }
 }
 
@@ -152,6 +195,13 @@ pub fn Round.roll(edit self, distance: Spot) {
 
 // Rolls on for as far as the basket's present speed takes it, and always for some way.
 pub fn Round.roll_for(edit self, seconds: F64) {
+  // Every frame gains a centimeter or ends the trip, so no frame rate leaves a basket rolling.
+  claim if old @trip is none { identical(self, old self) }
+  claim if @trip is some(trip) {
+    spec last = @riders.size - 1
+    (old @riders)[last].at < @riders[last].at < trip.stop
+  }
+
   (some(trip), some(rider)) = (@trip, @riders.last()) else return
   @roll((trip.run.speed(rider.at) * seconds).round().to_int_clamped(1, span))
 }
@@ -204,6 +254,30 @@ pub fn Round.is_won(self) -> Bool {
   claim result == (@is_over() and every order in @level.orders { @is_delivered(order) })
 
   @is_over() and @level.orders.all(order => @is_delivered(order))
+}
+
+// Plays a push as the page does, with frames that last this long, and returns none if it's refused
+// or hasn't ended. This is only here for its claims: every trip ends, and ends as it was forecast.
+pub fn Round.after_frames(self, basket: Size, push: Push, frames: [F64]) -> Round? {
+  claim if @can_send(basket) and frames.size > end_of_line { result is not none }
+  claim if result is some(played) {
+    @after(basket, push) is some(forecast)
+      and played.riders == forecast.riders
+      and played.tension == forecast.tension
+  }
+
+  var played = copy self
+  if not played.send(basket, push) { return none }
+  spec sent = played
+  for done, seconds in frames {
+    invariant identical(played.level, sent.level) and played.tension == sent.tension
+    invariant clamped_baskets_stay(sent, played) and trip_ends_at_its_stop(sent, played)
+    invariant if played.trip is not none { played.riders[played.riders.size - 1].at >= done }
+
+    played.roll_for(seconds)
+  }
+
+  if played.is_rolling() { none } else { some(played) }
 }
 
 // Each order is in just one basket, which is either at the station or at one place on the cable.

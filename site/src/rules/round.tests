@@ -66,3 +66,13 @@ test "the way that a trip is cut into frames doesn't matter" (moves: List<Move>)
     if not round.is_rolling() { expect round.riders == forecast.riders }
   }
 }
+
+test "a frame of any length, or of none, moves a basket on and no further than its stop" {
+  var round = Round(errand, 6)
+  expect round.send(0, 40)
+
+  // The push is worth a climb of 320 cm, so the basket sets off at √(2 × 981 × 320) = 792 cm/s.
+  (seconds, at) = each((0.1, 79), (0.0001, 1), (0.0, 1), (-1.0, 1), (F64.nan(), 1), (3600.0, 1261))
+  round.roll_for(seconds)
+  expect round.riders == [Rider { basket: 0, at }] and round.is_rolling() == (at < 1261)
+}
