@@ -31,6 +31,8 @@ pub fn Cable.depth_in_hairs(self, at: Spot) -> Int {
 }
 
 pub fn Cable.carrying(self, load: Load) -> Cable {
+  claim result.tension == @tension and result.loads == @loads + [load]
+
   Cable { tension: @tension, loads: @loads + [load] }
 }
 

@@ -45,6 +45,13 @@ pub fn Level.contents(self, basket: Size) -> List<Order> {
 }
 
 pub fn Level.weight(self, basket: Size) -> Kilos {
+  // Even an empty basket weighs something, and an order adds to its own basket and to no other.
+  claim result > 0
+  claim result
+    == wicker_kilos
+      + @baskets[basket].sand
+      + @orders.filter(order => order.basket == basket).sum(order => order.good.kilos)
+
   wicker_kilos + @baskets[basket].sand + @contents(basket).sum(order => order.good.kilos)
 }
 

@@ -214,6 +214,8 @@ pub fn Round.after(self, basket: Size, push: Push) -> Round? {
     not next.is_rolling() and next.riders == @riders + [Rider { basket, at: stop }]
   }
 
+  claim if result is some(next) { identical(next.level, @level) and next.tension == @tension }
+
   var next = copy self
   if not next.send(basket, push) { return none }
   next.roll(span)
@@ -288,4 +290,17 @@ pub proof fn each_order_is_carried_once(round: Round, order: Order) {
   }
 
   claim round.waiting().has(order.basket) != round.is_sent(order.basket)
+}
+
+// A basket that's sent lowers every earlier one, unless it has no room to leave the station.
+pub proof fn sending_lowers_the_earlier_baskets(round: Round, basket: Size, push: Push) {
+  claim if round.after(basket, push) returns some(next) {
+    every i, rider in round.riders {
+      next.riders[i] == rider
+        and next.cable().depth(rider.at) >= round.cable().depth(rider.at)
+        and if next.riders[round.riders.size].at > 0 {
+          next.cable().depth_in_hairs(rider.at) > round.cable().depth_in_hairs(rider.at)
+        }
+    }
+  }
 }

@@ -43,6 +43,14 @@ test "a basket that's left at the station's door blocks the line" {
   expect round.barrier() is none and round.after(1, 50) is none and not round.is_over()
 }
 
+// The honey hangs 459.8 deep by itself. The 8 kg sandbag stops against it, at 1041, and lowers it
+// by 8 × 1041 × (4000 - 1261) / 4000 / 20 = 285.1.
+test "sending a basket lowers the earlier one by what its weight and place call for" {
+  first = Round(errand, 6).then(0, 40)
+  expect first.cable().depth(1261) == 459
+  expect first.then(1, 100).cable().depth(1261) == 744
+}
+
 type Move = wind(Tension) | send(Choice, Push) | roll(Spot)
 type Choice = Int where 0 <= it <= 4
 
