@@ -65,6 +65,15 @@ pub fn Level.orders_for(self, platform: Platform) -> List<Order> {
 
 // A platform that has several orders is listed once.
 pub fn Level.platforms(self) -> List<Platform> {
+  claim every order in @orders { result.has(order.platform) }
+  claim every platform in result {
+    any order in @orders { order.platform == platform }
+  }
+
+  claim every later in 0..result.size {
+    every earlier in 0..later { result[earlier] != result[later] }
+  }
+
   var platforms = List<Platform>()
   for order in @orders {
     if not platforms.has(order.platform) { platforms.push(order.platform) }
@@ -89,6 +98,9 @@ pub fn Platform.judge(self, at: Spot, depth: Int) -> Verdict {
   claim if result == :too_low { depth > @depth }
   claim if result == :too_short { at < @at }
   claim if result == :too_far { at > @at }
+  claim if result != :in_reach {
+    (result is :too_short | :too_far) == ((at - @at).abs() >= (depth - @depth).abs())
+  }
 
   (across, down) = (at - @at, depth - @depth)
   if across * across + down * down <= @villager.reach * @villager.reach { return :in_reach }

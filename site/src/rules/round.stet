@@ -96,11 +96,21 @@ pub fn Round.cable(self) -> Cable {
   Cable { tension: @tension, loads }
 }
 
-pub fn Round.is_sent(self, basket: Size) -> Bool { @riders.any(rider => rider.basket == basket) }
+pub fn Round.is_sent(self, basket: Size) -> Bool {
+  claim result == any i in 0..@riders.size { @riders[i].basket == basket }
 
-pub fn Round.is_rolling(self) -> Bool { @trip is not none }
+  @riders.any(rider => rider.basket == basket)
+}
+
+pub fn Round.is_rolling(self) -> Bool {
+  claim result == (@trip is not none)
+
+  @trip is not none
+}
 
 pub fn Round.rolling_basket(self) -> Size? {
+  claim result == if @trip is none { none } else { some(@riders[@riders.size - 1].basket) }
+
   if @is_rolling() { @riders.last()?.basket } else { none }
 }
 
@@ -130,9 +140,11 @@ pub fn Round.barrier(self) -> Spot? {
     spot == end_of_line or any rider in @riders { rider.at == spot + basket_width }
   }
 
-  claim if result is none {
-    any rider in @riders { rider.at < basket_width }
+  claim if result is some(spot) {
+    spot <= end_of_line and every rider in @riders { spot + basket_width <= rider.at }
   }
+
+  claim (result is none) == any rider in @riders { rider.at < basket_width }
 
   last = @riders.last() else return end_of_line
   Spot.of(last.at - basket_width)
@@ -147,6 +159,11 @@ pub fn Round.wind(edit self, tension: Tension) {
 }
 
 pub fn Round.can_send(self, basket: Size) -> Bool {
+  claim result
+    == (@trip is none
+      and basket < @level.baskets.size
+      and every rider in @riders { rider.basket != basket and rider.at >= basket_width })
+
   not @is_rolling() and @waiting().has(basket) and @barrier() is not none
 }
 
@@ -224,6 +241,13 @@ pub fn Round.after(self, basket: Size, push: Push) -> Round? {
 
 // Returns how things stand for an order, or none until its basket has clamped on.
 pub fn Round.verdict(self, order: Order) -> Verdict? {
+  claim (result is none) == (not @is_sent(order.basket) or @rolling_basket() == order.basket)
+  claim every rider in @riders {
+    if rider.basket == order.basket and result is some(verdict) {
+      verdict == order.platform.judge(rider.at, @cable().depth(rider.at))
+    }
+  }
+
   position = try @riders.find_where(rider => rider.basket == order.basket)
   if @is_rolling() and position == @riders.size - 1 { return none }
   at = @riders[position].at
@@ -232,6 +256,10 @@ pub fn Round.verdict(self, order: Order) -> Verdict? {
 
 // Returns whether all of a platform's orders are in reach for now. They may not stay there.
 pub fn Round.is_served(self, platform: Platform) -> Bool {
+  claim result == every order in @level.orders {
+    if order.platform == platform { @verdict(order) == :in_reach }
+  }
+
   @level.orders_for(platform).all(order => @verdict(order) == :in_reach)
 }
 
@@ -250,7 +278,12 @@ pub fn Round.is_delivered(self, order: Order) -> Bool {
   @is_over() and @verdict(order) == :in_reach
 }
 
-pub fn Round.delivered_count(self) -> Size { @level.orders.count(order => @is_delivered(order)) }
+pub fn Round.delivered_count(self) -> Size {
+  claim result == @level.orders.count(order => @is_delivered(order))
+  claim if not @is_over() { result == 0 }
+
+  @level.orders.count(order => @is_delivered(order))
+}
 
 pub fn Round.is_won(self) -> Bool {
   claim result == (@is_over() and every order in @level.orders { @is_delivered(order) })
