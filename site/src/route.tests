@@ -26,3 +26,22 @@ test "the last market can be won, takes no puzzle's acorns, and leads round to t
   tab.click("Another market")
   expect tab.texts(css("h2")) == ["Market no. 1"]
 }
+
+// The rules' own tests run as native code, so this checks that a browser makes the same village.
+test "a link to market 500 shows the village that it always did" {
+  tab = open_tab("/?market=500")
+  expect tab.texts(css("h2")) == ["Market no. 500"]
+  expect orders(tab) == ["Pip's cheese", "Fern's apples", "Hazel's melon"]
+
+  // These are at 1201, 666, at 3157, 762 and at 2117, 890.
+  rings = ["mouse", "frog", "squirrel"].map(owner => {
+    ["cx", "cy"].map(name => tab.attribute(css(".ring.of-{owner}"), name) else "").join(",")
+  })
+
+  expect rings == ["390.2,293.2", "781.4,312.4", "573.4,338"]
+}
+
+test "an address that names no market gives the first puzzle" {
+  tab = open_tab("/?market={each("0", "1000", "-1", "x", "", "99999999999999999999")}")
+  expect tab.texts(css("h2")) == ["First delivery"]
+}

@@ -1,5 +1,8 @@
 // Makes up a puzzle from a number. It sends some baskets first, and then builds the platforms under
 // the places where they ended up, so the pushes that it made are a solution.
+//
+// People share a market by its number, so a number has to give the same village for good. That's
+// why this only draws on the calls of Rng whose results Stet keeps from one release to the next.
 import random { Rng }
 import ./cable { Spot, Tension }
 import ./level { Basket, Good, Level, Order, Platform, Villager }
@@ -69,7 +72,7 @@ fn go_shopping(edit rng: Rng) -> Level {
     })
   }
 
-  if rng.chance(0.6) { baskets.push(Basket { sand: 3 + rng.below(6) }) }
+  if rng.float() < 0.6 { baskets.push(Basket { sand: 3 + rng.below(6) }) }
   Level { baskets, orders }
 }
 
