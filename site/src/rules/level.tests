@@ -21,3 +21,22 @@ test "reach is a ring, and its edge counts" {
   expect fern.judge(2140, 470) == :too_far
   expect fern.judge(2130, 460) == :too_high
 }
+
+// README.md lists these figures, and every puzzle and shared market was built around them.
+test "each villager reaches just so far, in every direction" {
+  reaches = [("Hazel", 130), ("Otis", 115), ("Sid", 180), ("Fern", 150), ("Pip", 100)]
+  expect Villager.all.size == reaches.size
+  for (title, reach) in reaches {
+    villager = Villager.all.first_where(it => it.title == title) else panic("nobody has that name")
+    platform = Platform { villager, at: 2000, depth: 600 }
+    for (across, down) in [(1, 0), (-1, 0), (0, 1), (0, -1)] {
+      expect platform.judge(2000 + across * reach, 600 + down * reach) == :in_reach
+      expect platform.judge(2000 + across * (reach + 1), 600 + down * (reach + 1)) != :in_reach
+    }
+  }
+}
+
+test "each good weighs what it always has" {
+  expect Good.all.map(good => "{good.label} {good.kilos}").join(", ")
+    == "berries 1, eggs 1, bread 2, carrots 2, honey 3, cheese 3, apples 4, melon 6, pumpkin 9"
+}

@@ -26,3 +26,25 @@ test "the runaway doesn't stop by Pip's on a slack line, however gently it's pus
   played = play(puzzles[8].level, moves) else panic("refused")
   expect played.riders[2].at > 700 + Villager.mouse.reach
 }
+
+// Acorns are saved under a puzzle's number, so a new puzzle can only go at the end.
+test "each puzzle keeps its number" {
+  expect puzzles[..10].map(puzzle => puzzle.title) == [
+    "First delivery", "No overtaking", "That sinking feeling", "Good neighbors", "The long haul",
+    "Dead weight", "Second helpings", "Sand in the gears", "Runaway", "Harvest feast",
+  ]
+}
+
+// An Order can't name two baskets, but a puzzle could still list the same shopping in both.
+test "no puzzle packs the same order twice, or gives a villager two platforms" {
+  errand = puzzles[each(0..puzzles.size)].level
+  wishes = Set.of(errand.orders.map(order => (order.platform.villager, order.good)))
+  expect wishes.size == errand.orders.size and wishes.size > 0
+  homes = errand.platforms()
+  expect Set.of(homes.map(platform => platform.villager)).size == homes.size
+
+  // A basket with no order is drawn as a sandbag, and a basket with one shows no sand.
+  for basket, packing in errand.baskets {
+    expect (packing.sand > 0) == errand.contents(basket).is_empty()
+  }
+}
