@@ -1,4 +1,4 @@
-import test_tabs { css, open_tab, wait }
+import test_tabs { BrowserTab, css, open_tab, wait }
 import ./helpers { launch, news, orders, places, settle, take_turn }
 
 with test_tabs
@@ -86,6 +86,53 @@ test "the dip travels with a rolling basket" {
     expect (tab.attribute(css("polyline.cable"), "points") else "").contains(place)
     expect seen.add(place)
   }
+}
+
+// Returns the space between each of these and the next one sent, in the picture's units.
+fn gaps(tab: BrowserTab, selector: Str) -> List<F64> {
+  scale = 1040.0 / tab.bounding_box(css(".sling")).width
+  boxes = tab.bounding_boxes(css(selector))
+  List.filled_by(boxes.size - 1, i => (boxes[i].x - boxes[i + 1].x - boxes[i + 1].width) * scale)
+}
+
+// Between them, these puzzles have every good, a shared basket and a sandbag.
+test "baskets that touch are drawn side by side, and so are their outlines" {
+  set_time_limit(120s)
+  (number, heaviest, count) = each((3, "pumpkin", 3), (4, "apples", 2), (10, "melon", 5))
+  tab = open_tab("/?puzzle={number}")
+  tab.set_frame_rate(20)
+  tab.set_reduced_motion(true)  // Otherwise a basket swings for a moment after it clamps on.
+  tab.click(css(".choice", showing: heaviest))  // A heavier one might not catch up with the first.
+  for _ in 1..count {
+    launch(tab, notch: 1, strength: 100)
+    settle(tab)
+  }
+
+  foreseen = gaps(tab, ".outline")
+  expect foreseen.size == count - 1 and foreseen.all(gap => 0.0 <= gap <= 7.0)
+  tab.click("Push")
+  settle(tab)
+  drawn = gaps(tab, ".rider")
+  expect drawn.size == count - 1 and drawn.all(gap => 0.0 <= gap <= 4.0)
+}
+
+test "the next basket isn't hooked on top of one that blocks the station" {
+  (strength, hooked) = each((12, 0), (40, 1))
+  tab = open_tab("/?puzzle=2")
+  take_turn(tab, "honey", 20, strength)
+  expect tab.count(css(".hooked")) == hooked and tab.count(css(".spare")) == 1 - hooked
+}
+
+// The basket hangs at 1274.5, 524, as above, and Sid's ring is around 2200, 480.
+test "a tag is drawn as far from the ring's middle as the rules say that it is" {
+  tab = open_tab("/")
+  tab.set_reduced_motion(true)
+  take_turn(tab, "apples", notch: 5, strength: 40)
+  (tag, ring) = (tab.bounding_box(css(".rider .tag-rim")), tab.bounding_box(css(".ring")))
+  centimeters = 5.0 * 1040.0 / tab.bounding_box(css(".sling")).width
+  across = (tag.x + tag.width / 2.0 - ring.x - ring.width / 2.0) * centimeters
+  down = (tag.y + tag.height / 2.0 - ring.y - ring.height / 2.0) * centimeters
+  expect (across.round(), down.round()) == (1275.0 - 2200.0, 524.0 - 480.0)
 }
 
 test "nothing that someone does at random breaks the page" {

@@ -31,7 +31,7 @@ pub view Scene(round: Round, chosen: Size?, ghost: Round?, on.choose: Size) {
     <Line round={round}/>
     <Waiting
       round={round}
-      chosen={if round.is_rolling() { none } else { chosen }}
+      chosen={if chosen is some(basket) and round.can_send(basket) { chosen } else { none }}
       on.choose={on.choose(value)}
     />
     if round.is_won() { <Confetti/> }
@@ -64,7 +64,7 @@ view Ghost(round: Round) {
   </g>
 }
 
-// The chosen basket is hooked on the cable, and the others hang under the station.
+// The chosen basket is hooked on the cable if it's free to go, and the rest hang under the station.
 view Waiting(round: Round, chosen: Size?, on.choose: Size) {
   for place, basket in round.waiting().filter(it => it != chosen) key basket {
     <g
