@@ -4,11 +4,16 @@ import ./help { HintButton, RulesButton }
 import ./keys
 import ./picture/scene { Scene }
 import ./prize { Prize }
+import ./progress
 import ./route { Trail }
+import ./settings
 import ./sling { Sling }
 import ./sound { SoundButton }
 import ./spyglass { Spyglass }
 import ./words
+
+// Only an award and the two settings write to storage, so nothing else can erase an acorn.
+claim never uses Storage.set except [progress.award, settings.set_spyglass, settings.set_sound]
 
 view Page() {
   <div class="page" on.keydown={keys.press(event)} on.keydown.escape={sling.cancel()}>

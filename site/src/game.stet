@@ -109,7 +109,7 @@ fn end_trip() {
   sound.clamp()
   if not @round.is_won() { return }
   sound.cheer()
-  if route.stop is :village(number) { progress.award(number, @earned) }
+  if route.stop is :village(number) { progress.award(number, @round, @effort) }
 }
 
 // The spyglass is on to begin with, so it only counts from the first push until the last has ended.

@@ -63,6 +63,32 @@ test "two tabs that win at once keep each other's acorns" {
   expect saved_acorns(first, 1) == 2 and saved_acorns(first, 2) == 2
 }
 
+test "a win adds to the acorns that an earlier visit saved, and takes none away" {
+  tab = open_tab("/")
+  tab.store(
+    :local,
+    "treetop-zip.progress",
+    `{"by_puzzle":[[1,{"by_eye":true}],[7,{"delivered":true}]]}`,
+  )
+  tab.reload()
+  expect saved_acorns(tab, 1) == 1 and saved_acorns(tab, 7) == 1
+  win_first(tab)
+  expect awards(tab) == ["Every order in reach", "No basket taken back"]
+  tab.reload()
+  expect saved_acorns(tab, 1) == 3 and saved_acorns(tab, 7) == 1
+  expect tab.count(css("nav .earned")) == 4
+}
+
+test "saved acorns that can't be read don't stop new ones from being kept" {
+  tab = open_tab("/")
+  tab.store(:local, "treetop-zip.progress", each("", "[3]", `{"by_puzzle":[[1,`))
+  tab.reload()
+  expect saved_acorns(tab, 1) == 0
+  win_first(tab)
+  tab.reload()
+  expect saved_acorns(tab, 1) == 2
+}
+
 test "a win leads on to the next puzzle" {
   tab = open_tab("/")
   win_first(tab)

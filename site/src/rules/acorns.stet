@@ -1,17 +1,35 @@
 // The acorns that a puzzle can earn. They needn't all be earned in the same attempt.
 import json { Json }
-import ./round { Round }
+import ./round { Round, a_finished_round_has_one_rider_for_each_basket }
 
 pub data Acorns { delivered: Bool = false, first_try: Bool = false, by_eye: Bool = false }
 Acorns is Json
+
+type Kind = delivered | first_try | by_eye
+
+spec fn Acorns.has(self, kind: Kind) -> Bool {
+  match kind {
+    :delivered => @delivered
+    :first_try => @first_try
+    :by_eye => @by_eye
+  }
+}
+
+spec fn holds(saved: Map<Int, Acorns>, puzzle: Int, kind: Kind) -> Bool {
+  saved.get(puzzle) is some(acorns) and acorns.has(kind)
+}
 
 // `pushes` counts those that were taken back too.
 pub data Effort { pushes: Int = 0, has_peeked: Bool = false }
 
 pub fn earned(round: Round, effort: Effort) -> Acorns {
   claim if not round.is_won() { result.count() == 0 }
+  claim result.delivered == round.is_won()
+  claim result.first_try == (round.is_won() and effort.pushes == round.level.baskets.size)
+  claim result.by_eye == (round.is_won() and not effort.has_peeked)
 
   if not round.is_won() { return Acorns {} }
+  proof a_finished_round_has_one_rider_for_each_basket(round)
   Acorns {
     delivered: true,
     first_try: effort.pushes == round.riders.size,
@@ -22,12 +40,32 @@ pub fn earned(round: Round, effort: Effort) -> Acorns {
 pub fn Acorns.merged(self, other: Acorns) -> Acorns {
   // Playing again never costs an acorn.
   claim result.count() >= max(@count(), other.count())
+  claim every kind: Kind { result.has(kind) == (@has(kind) or other.has(kind)) }
 
   Acorns {
     delivered: @delivered or other.delivered,
     first_try: @first_try or other.first_try,
     by_eye: @by_eye or other.by_eye,
   }
+}
+
+// Adds what an attempt has earned to the acorns that are saved under each puzzle's number.
+pub fn award(edit saved: Map<Int, Acorns>, number: Int, round: Round, effort: Effort) {
+  claim every kind: Kind {
+    holds(saved, number, kind)
+      == (holds(old saved, number, kind) or earned(round, effort).has(kind))
+  }
+
+  // No saved acorn is ever lost or swapped, and none appears but for a win, under this number.
+  claim every puzzle: Int {
+    every kind: Kind {
+      if holds(saved, puzzle, kind) != holds(old saved, puzzle, kind) {
+        holds(saved, puzzle, kind) and puzzle == number and round.is_won()
+      }
+    }
+  }
+
+  saved[number] = earned(round, effort).merged(saved.get(number) else Acorns {})
 }
 
 pub fn Acorns.count(self) -> Size { [@delivered, @first_try, @by_eye].count(it => it) }

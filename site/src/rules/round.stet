@@ -325,6 +325,18 @@ pub proof fn each_order_is_carried_once(round: Round, order: Order) {
   claim round.waiting().has(order.basket) != round.is_sent(order.basket)
 }
 
+pub proof fn a_finished_round_has_one_rider_for_each_basket(round: Round) {
+  require round.is_over()
+  claim round.riders.size == round.level.baskets.size
+
+  pigeonhole_in_range(round.riders, rider => rider.basket, 0, round.level.baskets.size)
+  pigeonhole(
+    range_list(0, round.level.baskets.size),
+    basket => basket,
+    round.riders.map(rider => Int(rider.basket)),
+  )
+}
+
 // A basket that's sent lowers every earlier one, unless it has no room to leave the station.
 pub proof fn sending_lowers_the_earlier_baskets(round: Round, basket: Size, push: Push) {
   claim if round.after(basket, push) returns some(next) {
