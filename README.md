@@ -25,6 +25,11 @@ a hint and a solution. "How to play" lists the keys.
 A puzzle has three acorns: for a win, for a win with nothing taken back, and for a win without the
 spyglass. They're kept in the browser, though a market's aren't, and nor is a half-played round.
 
+The spyglass is on to begin with, so the view that a puzzle opens with is free. It costs the third
+acorn if it's on at any time from when you first change the winch, the basket or the strength, or
+push, until the last basket settles. Switching it off again doesn't undo that, but "Start over"
+begins a new attempt. Hints cost nothing.
+
 ## The rules
 
 These are proved, for calls that don't overflow. That would take weights far beyond the game's.

@@ -13,8 +13,10 @@ import ./sound
 // Baskets run a little faster than they really would, so that nobody has to wait long.
 const playback_rate = 1.3
 
+const starting_push = 40
+
 // Taking a basket back restores all of this, so that the push can be tried again with one change.
-data Turn { round: Round, picked: Size = 0, push: Push = 40 }
+data Turn { round: Round, picked: Size = 0, push: Push = starting_push }
 
 var turn = first_turn()
 var history = undo.History<Turn>.new()
@@ -112,9 +114,15 @@ fn end_trip() {
   if route.stop is :village(number) { progress.award(number, @round, @effort) }
 }
 
-// The spyglass is on to begin with, so it only counts from the first push until the last has ended.
+live has_begun = @effort.pushes > 0
+  or @round.tension != starting_tension
+  or @turn.picked != 0
+  or @push != starting_push
+
+// The spyglass is on to begin with, so the view that a puzzle opens with is free. It counts from
+// the first change to the aim, until the last push has ended.
 task notice_spyglass {
-  run while settings.has_spyglass and @effort.pushes > 0 and not @round.is_over()
+  run while settings.has_spyglass and @has_begun and not @round.is_over()
 
   @effort.has_peeked = true
 }

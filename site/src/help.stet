@@ -54,7 +54,7 @@ pub view RulesButton() {
           "An order is delivered if the middle of its basket's tag is in the ring of the same color, once the last basket has settled."
         </li>
         <li>
-          "A win earns an acorn. You get another for taking nothing back, and a third for playing without the spyglass."
+          "A win earns an acorn. You get another for taking nothing back, and a third for playing without the spyglass, so switch that off before you aim."
         </li>
       </ul>
       <h3>"Keys"</h3>

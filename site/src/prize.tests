@@ -41,6 +41,50 @@ test "a look through the spyglass between pushes isn't by eye, but one after the
   expect saved_acorns(tab, 2) == if peeks { 2 } else { 3 }
 }
 
+test "a push that was aimed with the spyglass isn't by eye, even if it's off by then" {
+  tab = open_tab("/")
+  tab.type("Tighten the line", "16")
+  tab.type("Give it a push", "66")
+  tab.click("Spyglass")
+  tab.click("Push")
+  settle(tab)
+  expect awards(tab) == ["Every order in reach", "No basket taken back"]
+  expect saved_acorns(tab, 1) == 2
+}
+
+test "the spyglass's opening view is free, but any other costs the acorn until you start over" {
+  tab = open_tab("/?puzzle=2")
+  tab.click("Turn sound off")  // Sound would move this test to a real browser, which is slower.
+  look = each("none", "winch", "basket", "strength", "check an aim")
+  match look {
+    "winch" => tab.press("up")
+    "basket" => tab.press("b")
+    "strength" => tab.press("right")
+    "check an aim" => {
+      tab.click("Spyglass")
+      tab.type("Give it a push", "72")
+      tab.click("Spyglass")
+    }
+    else => {}
+  }
+
+  tab.click("Spyglass")
+  starts_over = each(false, true)
+  if starts_over { tab.click("Start over") }
+  take_turn(tab, "bread", notch: 12, strength: 72)
+  take_turn(tab, "honey", notch: 11, strength: 44)
+  expect saved_acorns(tab, 2) == if look == "none" or starts_over { 3 } else { 2 }
+}
+
+test "a look at one puzzle doesn't count against the next" {
+  tab = open_tab("/?puzzle=2")
+  tab.press("up")
+  tab.click("1. First delivery")
+  tab.click("Spyglass")
+  win_first(tab)
+  expect saved_acorns(tab, 1) == 3
+}
+
 test "a miss earns nothing, and nor does a good push that's abandoned" {
   tab = open_tab("/")
   take_turn(tab, "apples", notch: 16, strength: 20)
