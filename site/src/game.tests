@@ -1,5 +1,8 @@
-import test_tabs { css, open_tab, wait }
-import ./helpers { launch, news, orders, settle, take_turn }
+import test_tabs { BrowserTab, css, open_tab, wait }
+import ./helpers { launch, news, orders, places, settle, take_turn }
+import ./picture/frame
+import ./rules/puzzle { Move, play }
+import ./rules/village { puzzles }
 
 with test_tabs
 
@@ -104,4 +107,136 @@ test "tags have their owners' colors, and each deck shows its own orders" {
   expect owners.map(owner => tab.count(css(".rider .tag.of-{owner}"))) == [0, 1, 1]
   expect owners.map(owner => tab.count(css(".hooked .tag.of-{owner}"))) == [1, 0, 0]
   expect owners.map(owner => tab.count(css(".of-{owner} .board ~ g"))) == [1, 1, 1]
+}
+
+type Step =
+  | wind(Tension)
+  | aim(Push)
+  | next_basket
+  | push
+  | push_as_hinted
+  | push_and_take_back
+  | take_back
+  | start_over
+  | switch_spyglass
+  | reload
+
+type Steps = List<Step> where it.size <= 8
+
+const opening = Move { basket: 0, tension: 5, push: 40 }
+
+// This is puzzle 2 as README.md describes it. It keeps only the pushes that stand, and replays them
+// to see where the baskets are.
+data Model {
+  sent: List<Move> = [],
+  aim: Move = opening,
+  has_spyglass: Bool = true,
+  has_begun: Bool = false,
+  has_peeked: Bool = false,
+  has_taken_back: Bool = false,
+  saved: Set<Text> = Set(),
+}
+
+fn Model.round(self) -> Round {
+  play(puzzles[1].level, @sent) else panic("a push was refused")
+}
+
+fn Model.acorns(self) -> List<Text> {
+  if not @round().is_won() { return [] }
+  var acorns: List<Text> = ["Every order in reach"]
+  if not @has_taken_back { acorns.push("No basket taken back") }
+  if not @has_peeked { acorns.push("Judged by eye") }
+  acorns
+}
+
+fn Model.notice(edit self) {
+  if @aim != opening { @has_begun = true }
+  if @has_spyglass and @has_begun and @sent.size < 2 { @has_peeked = true }
+}
+
+// Returns false if the page should refuse the push.
+fn Model.push(edit self) -> Bool {
+  if play(puzzles[1].level, @sent + [@aim]) is none { return false }
+  @has_begun = true
+  @notice()
+  @sent.push(@aim)
+  @aim.basket = 1 - @aim.basket
+  true
+}
+
+fn Model.take_back(edit self) {
+  @aim = @sent.pop() else return
+  @has_taken_back = true
+}
+
+fn take_step(tab: BrowserTab, edit model: Model, step: Step) {
+  match step {
+    :wind(tension) => if model.sent.size < 2 {
+      tab.type("Tighten the line", "{tension}")
+      model.aim.tension = tension
+    }
+    :aim(strength) => if not model.round().is_won() {
+      tab.type("Give it a push", "{strength}")
+      model.aim.push = strength
+    }
+    :next_basket => {
+      tab.press("b")
+      if model.sent.is_empty() { model.aim.basket = 1 - model.aim.basket }
+    }
+    :push => {
+      tab.press("p")
+      settle(tab)
+      _ = model.push()
+      for acorn in model.acorns() { model.saved.add(acorn) }
+    }
+    :push_as_hinted => if puzzles[1].solution.get(model.sent.size) is some(move) {
+      if model.aim.basket != move.basket { take_step(tab, edit model, :next_basket) }
+      for part in [Step.wind(move.tension), :aim(move.push), :push] {
+        take_step(tab, edit model, part)
+      }
+    }
+    :push_and_take_back => {
+      tab.press("p")
+      wait(10ms)
+      tab.press("z")
+      _ = model.push()
+      model.take_back()
+    }
+    :take_back => {
+      tab.press("z")
+      model.take_back()
+    }
+    :start_over | :reload => {
+      if step == :reload { tab.reload() } else { tab.press("r") }
+      model = Model { has_spyglass: model.has_spyglass, saved: model.saved }
+    }
+    :switch_spyglass => {
+      tab.click("Spyglass")
+      model.has_spyglass = not model.has_spyglass
+    }
+  }
+
+  model.notice()
+}
+
+test "the page agrees with a plain model of a game" (is_by_eye: Bool, steps: Steps) {
+  set_time_limit(120s)
+  tab = open_tab("/?puzzle=2")
+  tab.set_frame_rate(20)
+  tab.click("Turn sound off")  // Sound would move this test to a real browser, which is slower.
+  var model = Model {}
+  if is_by_eye { take_step(tab, edit model, :switch_spyglass) }
+
+  // The last steps go for a win, which shows what the earlier ones have cost.
+  for step in steps + [:push_as_hinted, :push_as_hinted] {
+    take_step(tab, edit model, step)
+    played = model.round()
+    line = cable.Cable { ..played.cable(), tension: model.aim.tension }
+    expect places(tab, ".rider")
+      == played.riders.map(rider => "translate({frame.point(line, rider.at)})")
+    expect tab.texts(css("h3 b"))[0] == "notch {model.aim.tension}"
+    if not played.is_won() { expect tab.value("Give it a push") == "{model.aim.push}" }
+    expect tab.texts(css("li:has(.earned)")) == model.acorns()
+    expect tab.count(css("nav .earned")) == model.saved.size
+  }
 }
