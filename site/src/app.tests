@@ -135,6 +135,28 @@ test "a tag is drawn as far from the ring's middle as the rules say that it is" 
   expect (across.round(), down.round()) == (1275.0 - 2200.0, 524.0 - 480.0)
 }
 
+// Only the pumpkin is drawn with an ellipse 15 wide, and only the eggs with one 5 wide.
+test "each deck has its own name and wish, and each basket its own shopping" {
+  tab = open_tab("/?puzzle=3")
+  owners = ["squirrel", "sloth", "owl"]
+  expect owners.flat_map(owner => tab.texts(css(".of-{owner} .name"))) == ["Hazel", "Sid", "Otis"]
+  for (shape, expected) in [("ellipse[rx='15']", [0, 1, 0]), ("ellipse[rx='5']", [0, 0, 2])] {
+    expect owners.map(owner => tab.count(css(".of-{owner} .board ~ g {shape}"))) == expected
+    expect owners.map(owner => tab.count(css(".choice:has(.of-{owner}) {shape}"))) == expected
+  }
+}
+
+test "nobody celebrates before the last basket has settled, and leaves only fall for a win" {
+  tab = open_tab("/?puzzle=2")
+  tab.click("Turn sound off")
+  take_turn(tab, "bread", notch: 12, strength: 72)
+  expect tab.count(css(".squirrel.hopeful")) == 1 and tab.count(css(".frog.waiting")) == 1
+  (strength, happy, leaves) = each((44, 2, 36), (100, 1, 0))
+  take_turn(tab, "honey", 11, strength)
+  expect tab.count(css(".happy")) == happy and tab.count(css(".standing.good")) == happy
+  expect tab.count(css("path[d^='M0 -9q10 9']")) == leaves
+}
+
 test "nothing that someone does at random breaks the page" {
   set_time_limit(120s)
   tab = open_tab("/?puzzle={each(1, 4, 10)}")

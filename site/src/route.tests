@@ -1,5 +1,6 @@
-import test_tabs { css, open_tab }
+import test_tabs { BrowserTab, css, open_tab }
 import ./helpers { news, orders, places, take_turn }
+import ./rules/puzzle { Puzzle }
 import ./words
 
 with test_tabs
@@ -13,18 +14,34 @@ test "a market's address gives a friend the same village" {
   expect places(theirs, "g:has(> .nameplate)") == places(mine, "g:has(> .nameplate)")
 }
 
-test "the last market can be won, takes no puzzle's acorns, and leads round to the first" {
-  tab = open_tab("/?market=999")
-  made = market.generate(999)
+fn solve(tab: BrowserTab, made: Puzzle) {
+  tab.set_frame_rate(20)
+  tab.click("Turn sound off")  // Sound would move the test to a real browser, which is slower.
   for move in made.solution {
     name = made.level.contents(move.basket).first().map(words.order_name) else "Sandbag"
     take_turn(tab, name, move.tension, move.push)
   }
+}
 
+// Market 3 shares its number with a puzzle.
+test "a market can be won, takes no puzzle's acorns, and leads to the next, or round to the first" {
+  (number, next) = each((3, 4), (999, 1))
+  tab = open_tab("/?market={number}")
+  solve(tab, market.generate(number))
   expect news(tab) == "Everybody can reach their shopping!"
   expect tab.count(css("nav .earned")) == 0
   tab.click("Another market")
-  expect tab.texts(css("h2")) == ["Market no. 1"]
+  expect tab.texts(css("h2")) == ["Market no. {next}"]
+}
+
+test "the last puzzle is marked on the trail, with its acorns, and leads on to the market" {
+  tab = open_tab("/?puzzle=10")
+  expect tab.texts(css("nav [aria-current=page]")) == ["10"]
+  expect tab.attribute("10. Harvest feast", "aria-description") == "0 of 3 acorns"
+  solve(tab, puzzles[9])
+  expect tab.attribute("10. Harvest feast", "aria-description") == "2 of 3 acorns"
+  tab.click("On to the market")
+  expect tab.texts(css("nav [aria-current=page]")) == ["Market"]
 }
 
 // The rules' own tests run as native code, so this checks that a browser makes the same village.

@@ -1,4 +1,4 @@
-import test_tabs { css, open_tab }
+import test_tabs { css, open_tab, wait }
 import ./helpers { places, settle, take_turn }
 
 with test_tabs
@@ -13,8 +13,10 @@ test "the spyglass shows where every basket will really end up" {
     == ["After this push: Sid's pumpkin in reach, Otis's eggs in reach."]
   expect tab.count(css(".ring.promised")) == 2 and tab.count(css(".ring.filled")) == 0
   (before, foreseen) = (places(tab, ".rider"), places(tab, ".outline"))
+  line = tab.attribute(css(".ghosts polyline"), "points") else panic("no cable is outlined")
   tab.click("Push")
   settle(tab)
+  expect tab.attribute(css("polyline.cable"), "points") == line
   expect places(tab, ".rider") == foreseen and foreseen[0] != before[0]
 }
 
@@ -31,4 +33,20 @@ test "with the spyglass off, only a try that was taken back is outlined" {
   expect tab.count(css(".outline")) == 0
   tab.reload()
   expect not tab.is_checked("Spyglass")
+}
+
+test "a basket that's taken back while it rolls leaves no outline, since it never stopped" {
+  tab = open_tab("/")
+  tab.click("Spyglass")
+  tab.click("Push")
+  wait(300ms)
+  tab.click("Take back")
+  expect tab.count(css(".outline")) == 0
+  expect tab.texts(css(".forecast")) == ["You're playing by eye."]
+}
+
+test "the forecast for a sandbag that goes first says so" {
+  tab = open_tab("/?puzzle=6")
+  tab.click(css(".choice", showing: "Sandbag"))
+  expect tab.texts(css(".forecast")) == ["After this push: only the sandbag on the line."]
 }

@@ -26,3 +26,8 @@ test "no puzzle or market can sag a basket out of the picture" {
     expect y(line.depth(at)) + 47.0 <= height
   }
 }
+
+test "a deck is clear of a basket at the very bottom of its ring" (villager: Villager) {
+  platform = Platform { villager, at: 2000, depth: 700 }
+  expect y(700 + villager.reach) + 47.0 <= deck_y(platform)
+}
