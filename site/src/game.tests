@@ -59,6 +59,27 @@ test "a trip can be interrupted, and leaves nothing behind" {
   expect tab.count(css(".rider")) == 0 and tab.attribute("Take back", "aria-disabled") == "true"
 }
 
+test "a basket that has gone can't be chosen again" {
+  tab = open_tab("/?puzzle=2")
+  take_turn(tab, "bread", notch: 12, strength: 72)
+  expect tab.texts(css(".choice:disabled .order")) == ["Hazel's bread in reach"]
+  expect tab.texts(css(".choice[aria-pressed=true] .order")) == ["Fern's honey"]
+}
+
+test "a trip that was out of sight goes on from where it was" {
+  tab = open_tab("/")
+  tab.click("Turn sound off")
+  launch(tab, notch: 5, strength: 40)
+  wait(200ms)
+  tab.hide()
+  wait(1m)
+  tab.show()
+  wait(100ms)
+  expect tab.count(css(".rolling")) == 1
+  settle(tab)
+  expect places(tab, ".rider") == ["translate(405,229.8)"]
+}
+
 test "a double click sends one basket" {
   tab = open_tab("/?puzzle=3")
   tab.double_click("Push")

@@ -32,12 +32,14 @@ test "dragging back aims, and letting go pushes" {
 test "a drag that's called off sends nothing, and leaves the strength as it was" {
   tab = open_tab("/")
   pull_back(tab)
-  match each("escape", "drag forward", "pointercancel", "contextmenu") {
+  match each("escape", "drag forward", "pointercancel", "contextmenu", "leave") {
     "escape" => tab.press("escape")
     "drag forward" => point(tab, 720.0, 450.0)
+    "leave" => tab.hide()
     interruption => tab.fire_event(css(".sling"), interruption)
   }
 
+  tab.show()
   tab.pointer_up()
   expect strength(tab) == "strength 40" and tab.count(css(".rider")) == 0
 }
@@ -49,6 +51,27 @@ test "a key that pushes in the middle of a drag ends the drag" {
   settle(tab)
   tab.pointer_up()
   expect tab.count(css(".rider")) == 1
+}
+
+// This pull is 3 across for every 4 down, and 14 + 50 × 2.8 long.
+test "a slanting pull counts at its full length" {
+  tab = open_tab("/")
+  point(tab, 700.0, 300.0)
+  tab.pointer_down()
+  point(tab, 607.6, 423.2)
+  expect strength(tab) == "strength 50"
+}
+
+test "a drag can't begin while a basket rolls, and doesn't carry over to another puzzle" {
+  tab = open_tab("/?puzzle=2")
+  tab.click("3. That sinking feeling")
+  is_rolling = each(true, false)
+  if is_rolling { tab.click("Push") }
+  pull_back(tab)
+  if is_rolling { settle(tab) } else { tab.back() }
+  tab.pointer_up()
+  expect strength(tab) == "strength 40"
+    and tab.count(css(".rider")) == if is_rolling { 1 } else { 0 }
 }
 
 test "clicking a spare basket chooses it, and sends nothing" {

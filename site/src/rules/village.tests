@@ -4,6 +4,15 @@ import ./run { hardest }
 
 test "every puzzle can be won" { expect puzzles[each(0..puzzles.size)].is_solution_right() }
 
+test "a solution that misses, stops short or is refused isn't right" {
+  var moves: List<Move> = [move(1, 12, 72)]
+  if each(some(move(0, 11, 100)), none, some(move(1, 11, 44))) is some(second) {
+    moves.push(second)
+  }
+
+  expect not Puzzle { ..puzzles[1], solution: moves }.is_solution_right()
+}
+
 test "swapping two pushes of a solution spoils it" {
   index = each(1..puzzles.size)
   (errand, solution) = (puzzles[index].level, puzzles[index].solution)
