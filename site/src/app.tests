@@ -51,6 +51,7 @@ test "a miss says which way it missed, and the winch can't mend it afterward" {
   expect orders(tab) == ["Sid's apples {miss}"]
   expect news(tab) == "0 of 1 order delivered. Take a basket back, and try again."
   expect tab.count(css(".ring.filled")) == 0 and tab.count(css(".sad")) == 1
+  expect tab.count(css(".standing")) == 1 and tab.count(css(".standing.good")) == 0
   expect tab.is_disabled("Tighten the line")
 }
 
