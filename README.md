@@ -32,31 +32,62 @@ begins a new attempt. Hints cost nothing.
 
 ## The rules
 
-These are proved, for calls that don't overflow. That would take weights far beyond the game's.
+### Proved
 
-- **Baskets never pass or overlap each other,** even while one is rolling.
+These hold for calls that don't overflow. That would take weights far beyond the game's.
+
+- **Baskets never pass or overlap each other,** even while one is rolling. That's in the rules'
+  centimeters. How wide they're drawn is only tested.
 - **A basket clamps on where it first stops:** at the first centimeter where it has no energy left,
-  or else against the basket ahead or the bottom station. The frame rate makes no difference to
-  that, and a clamped basket never slides along the cable.
+  or else against the basket ahead or the bottom station. It never rolls backward, and never slides
+  once it's clamped. This binds every method that changes a round, including any that's added later.
+- **The frame rate makes no difference.** However long each frame lasts, a trip ends, and ends where
+  the forecast said. That the page keeps calling for frames is only tested.
 - **A delivery counts just when** every basket has been sent, none is rolling, and the order's basket
-  is within reach of its platform, on the cable as it hangs with all of them.
-- **Each order is in exactly one basket,** and no basket is on the cable twice.
-- **A basket between the stations deepens the sag everywhere between them.** It never shortens the
-  next basket's run, except by being in its way. A harder push never stops sooner, and tightening
-  never lowers the cable.
+  is within reach of its platform, on the cable as it hangs with all of them. A miss is named after
+  the direction in which it's furthest out.
+- **Each order is in exactly one basket,** and no basket is on the cable twice. That no puzzle or
+  market lists the same shopping as two orders is only tested.
+- **Every basket weighs something:** its wicker, its sand and its own orders.
+- **Sending a basket lowers every earlier one,** unless it has no room to leave the station, and
+  never lifts one. It deepens the sag everywhere between the stations, though that may be by less
+  than the whole centimeter that reach is judged in.
+- **A hanging basket never shortens the next one's run,** except by being in its way. A harder push
+  never stops sooner, and tightening never lowers the cable.
 - **The winch is locked** while a basket rolls, and once the last has settled.
-- **No acorn is earned without a win,** and adding a new attempt's never lowers the count.
+- **No acorn is earned without a win.** A win earns the first, the second just if there were as many
+  pushes as baskets, and the third just if no look through the spyglass was noted. Counting the
+  pushes and noting a look are only tested.
+- **An award never removes or swaps a saved acorn,** and adds just those that were earned, under the
+  one number that it's given. Nothing on the page writes to storage but an award and the two
+  settings. That the page gives it the right number and round, and that the browser keeps the
+  result, is only tested.
 
-These are only tested.
+The proofs take the formulas for the sag and the energy as they're written, and the tables of reach
+and weight too. No claim covers what the page draws.
 
-- How far the cable sags, what a basket weighs, and its energy. They're compared with figures worked
-  out by hand, and with a separate model that goes by forces.
-- That each puzzle can be won. A market's solution is checked every time that one is made, and a
-  test makes all 999.
-- All that the page shows and does: the drawing, the words, the spyglass, dragging, the keys,
-  taking back, which acorns a win earns, and saving.
+### Checked at run time
 
-Nothing checks how the sounds sound.
+- A market's solution is played each time that one is made, and the market is only shown if that
+  wins. Nothing proves that the search ends, but a test makes all 999.
+- Where the prover can't show that a level's orders name baskets that it has, that's checked as the
+  level is made.
+
+### Only tested
+
+- How far the cable sags, and a basket's energy and speed. They're compared with figures worked out
+  by hand, and where a basket stops with a separate model that goes by forces.
+- How far each villager reaches: Pip 100 cm, Otis 115, Hazel 130, Fern 150 and Sid 180. So is what
+  each good weighs.
+- That each puzzle can be won, and keeps the number that its acorns are saved under.
+- **That a market's number always gives the same village,** since people share them. A test holds
+  all 999 to a digest, and another opens one on the page. Each market's hint and spacing are tested.
+- What the page shows and does: the drawing, the words, the spyglass, dragging, the keys, taking
+  back, starting over and saving. Generated games of puzzle 2 are compared with a plain model, and
+  the drawn baskets are measured in Chromium, once they've stopped swinging.
+
+Nothing checks the sounds, or that turning them off silences them, or that the words of a puzzle's
+hint are good advice.
 
 ## Where the brief was silent
 
