@@ -54,6 +54,10 @@ pub proof fn a_load_never_lifts_the_cable(cable: Cable, load: Load, at: Spot) {
 pub proof fn a_load_deepens_the_whole_sag(cable: Cable, load: Load, at: Spot) {
   require load.weight > 0 and 0 < load.at < span and 0 < at < span
   claim cable.carrying(load).depth_in_hairs(at) > cable.depth_in_hairs(at)
+
+  // The load has some leverage on every such spot, so it pulls on each.
+  prove leverage(load.at, at) > 0
+  prove load.pull(at) > 0
 }
 
 pub proof fn tightening_never_lowers_the_cable(cable: Cable, tighter: Tension, at: Spot) {

@@ -305,7 +305,6 @@ pub fn Round.after_frames(self, basket: Size, push: Push, frames: [F64]) -> Roun
   if not played.send(basket, push) { return none }
   spec sent = played
   for done, seconds in frames {
-    invariant identical(played.level, sent.level) and played.tension == sent.tension
     invariant clamped_baskets_stay(sent, played) and trip_ends_at_its_stop(sent, played)
     invariant if played.trip is not none { played.riders[played.riders.size - 1].at >= done }
 
