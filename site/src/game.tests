@@ -94,6 +94,14 @@ test "a basket that blocks the station says so" {
   expect tab.attribute("Push", "aria-disabled") == "true"
 }
 
+// The carrots stop at 271, so no push takes the eggs past 51.
+test "a basket that blocks the station from behind another isn't the only one to take back" {
+  tab = open_tab("/?puzzle=3")
+  take_turn(tab, "carrots", notch: 20, strength: 21)
+  take_turn(tab, "eggs", notch: 20, strength: 100)
+  expect news(tab) == "That one is blocking the station. Take 2 baskets back, and push harder."
+}
+
 test "the address chooses the puzzle, and a wrong one gives the first" {
   tab = open_tab("/?puzzle={each("0", "11", "x", "")}")
   expect tab.texts(css("h2")) == ["First delivery"]
