@@ -96,7 +96,8 @@ hint are good advice.
 - A basket that runs into another stops against it, and clamps on there.
 - Reach is a ring above the deck, and differs from one villager to the next.
 - Neighbors may share a basket. Some puzzles have a sandbag, which holds no order but has to be sent.
-- If a basket stops so near the station that the next has no room, you have to take it back.
+- If a basket stops so near the station that the next has no room, you have to take it back, and
+  perhaps those ahead of it too. The page says how many.
 
 ## The code
 

@@ -47,11 +47,23 @@ pub fn news(round: Round) -> Text {
   }
 
   if round.barrier() is none {
-    return "That one is blocking the station. Take it back, and push harder."
+    count = baskets_in_the_way(round)
+    which = if count == 1 { "it" } else { "{count} baskets" }
+    return "That one is blocking the station. Take {which} back, and push harder."
   }
 
   left = round.waiting().size.with_noun("basket", "baskets")
   "{how_it_stopped(round)} With {left} to go, the line has further to sink."
+}
+
+// Counts back to the first basket that left too little room for all that were to follow it.
+fn baskets_in_the_way(round: Round) -> Int {
+  for i, rider in round.riders {
+    followers = round.level.baskets.size - 1 - i
+    if rider.at < followers * basket_width { return round.riders.size - i }
+  }
+
+  panic("the station is blocked")
 }
 
 fn how_it_stopped(round: Round) -> Str {
