@@ -95,3 +95,15 @@ test "a finger can push on a phone, where the page fits" {
   wait(100ms)
   expect tab.count(css(".rider")) == 1
 }
+
+test "a tap on a spare basket that slips a little on a phone chooses it, and sends nothing" {
+  tab = open_blank_tab()
+  tab.add_touch_screen()
+  tab.resize(360, 740)
+  tab.visit("/?puzzle=3")
+  tab.finger_down(css(".sling"), 21.0, 71.0)
+  tab.finger_move(css(".sling"), 16.0, 71.0)
+  tab.finger_up()
+  expect tab.count(css(".rider")) == 0
+  expect tab.texts(css(".choice[aria-pressed=true] .order")) == ["Otis's eggs"]
+}
