@@ -107,3 +107,30 @@ test "a tap on a spare basket that slips a little on a phone chooses it, and sen
   expect tab.count(css(".rider")) == 0
   expect tab.texts(css(".choice[aria-pressed=true] .order")) == ["Otis's eggs"]
 }
+
+// Phones count a touch that moves by up to about ten pixels as a tap.
+test "on a screen of any size, a tap sends nothing, and a pull runs from gentlest to hardest" {
+  tab = open_blank_tab()
+  tab.add_touch_screen()
+  tab.resize(each(320, 412, 700, 900, 1600), 900)
+  tab.visit("/?puzzle=3")
+  for (across, down) in [(-10.0, 0.0), (-7.0, -7.0), (-7.0, 7.0), (10.0, 0.0)] {
+    tab.finger_down(css(".sling"), 200.0, 100.0)
+    tab.finger_move(css(".sling"), 200.0 + across, 100.0 + down)
+    tab.finger_up()
+    expect strength(tab) == "strength 40" and tab.count(css(".rider")) == 0
+  }
+
+  middle = tab.bounding_box(css(".sling")).width / 2.0
+  tab.point_at(css(".sling"), middle, 100.0)
+  tab.pointer_down()
+  var pull = 0.0
+  while tab.count(css(".band")) == 0 and pull < 30.0 {
+    pull += 1.0
+    tab.point_at(css(".sling"), middle - pull, 100.0)
+  }
+
+  expect strength(tab) == "strength 1"
+  tab.point_at(css(".sling"), 1.0, 100.0)
+  expect strength(tab) == "strength 100"
+}
