@@ -5,31 +5,37 @@ import ./route
 import ./rules/run { Push, gentlest, hardest }
 
 // These are in the picture's units. A drag within the slack is just a click, and sends nothing.
-const slack = 14.0
+const least_slack = 14.0
 const stretch_per_strength = 2.8
 
+// A finger slips just as far on a small picture, so the slack is never fewer pixels than this.
+const least_slack_pixels = 12.0
+
 data Point { x: F64, y: F64 }
-data Drag { pointer: Int, from: Point, to: Point, push_before: Push }
+data Drag { pointer: Int, from: Point, to: Point, slack: F64, push_before: Push }
 
 var drag: Drag? = none
 
+fn units_per_pixel(event: PointerEvent) -> F64 { frame.width / event.width }
+
 fn locate(event: PointerEvent) -> Point {
-  scale = frame.width / event.width
+  scale = units_per_pixel(event)
   Point { x: event.x * scale, y: event.y * scale }
 }
 
 // The station is near the left edge, so a pull that slants away from it counts at its full length.
 fn Drag.strength(self) -> Push? {
   (back, down) = (@from.x - @to.x, @to.y - @from.y)
-  if back < slack { return none }
-  stretch = (back * back + down * down).sqrt() - slack
+  if back < @slack { return none }
+  stretch = (back * back + down * down).sqrt() - @slack
   (stretch / stretch_per_strength).round().to_int_clamped(gentlest, hardest)
 }
 
 fn begin(event: PointerEvent) {
   if event.button != 0 or @drag is not none or not game.can_send { return }
   at = locate(event)
-  @drag = Drag { pointer: event.id, from: at, to: at, push_before: game.push }
+  slack = max(least_slack, least_slack_pixels * units_per_pixel(event))
+  @drag = Drag { pointer: event.id, from: at, to: at, slack, push_before: game.push }
 }
 
 fn follow(event: PointerEvent) {

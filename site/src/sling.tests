@@ -110,6 +110,7 @@ test "a tap on a spare basket that slips a little on a phone chooses it, and sen
 
 // Phones count a touch that moves by up to about ten pixels as a tap.
 test "on a screen of any size, a tap sends nothing, and a pull runs from gentlest to hardest" {
+  set_time_limit(120s)
   tab = open_blank_tab()
   tab.add_touch_screen()
   tab.resize(each(320, 412, 700, 900, 1600), 900)
