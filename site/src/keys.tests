@@ -42,3 +42,12 @@ test "a slider with the focus keeps its arrow keys" {
   tab.press_in("Tighten the line", "right")
   expect tab.texts(css("h3 b")) == ["notch 6", "strength 40"]
 }
+
+test "the picture that stays at the top of a narrow window doesn't hide the focused basket" {
+  tab = open_tab("/?puzzle=10")
+  tab.resize(640, 700)
+  tab.focus("Spyglass")
+  for _ in 0..6 { tab.press("shift+tab") }
+  expect tab.texts(css(":focus .order")) == ["Pip's berries", "Sid's eggs"]
+  expect not tab.bounding_box(css(":focus")).overlaps(tab.bounding_box(css(".stage")))
+}
