@@ -49,4 +49,7 @@ h2 { margin: 0 auto 0 0; font-family: var(--font-heading); font-size: 1.35rem }
 /* On an upright phone, the picture stays in sight while the controls scroll under it. */
 @media (max-width: 50rem) and (orientation: portrait) {
   .stage { position: sticky; top: 0; z-index: 1 }
+
+  /* This keeps a focused control clear of the picture and three lines of news. */
+  :global(html) { scroll-padding-top: calc(100vw / 1.733 + 4.5rem) }
 }
