@@ -76,6 +76,16 @@ test "the spyglass's opening view is free, but any other costs the acorn until y
   expect saved_acorns(tab, 2) == if look == "none" or starts_over { 3 } else { 2 }
 }
 
+test "a look after the winch has been moved and put back isn't by eye" {
+  tab = open_tab("/")
+  tab.click("Turn sound off")
+  tab.click("Spyglass")
+  for key in ["up", "down"] { tab.press(key) }
+  for _ in 0..2 { tab.click("Spyglass") }
+  win_first(tab)
+  expect awards(tab) == ["Every order in reach", "No basket taken back"]
+}
+
 test "a look at one puzzle doesn't count against the next" {
   tab = open_tab("/?puzzle=2")
   tab.press("up")
