@@ -248,8 +248,7 @@ fn take_step(tab: BrowserTab, edit model: Model, step: Step) {
   model.notice()
 }
 
-test "the page agrees with a plain model of a game" (is_by_eye: Bool, steps: Steps) {
-  set_time_limit(120s)
+fn compare_with_model(is_by_eye: Bool, steps: List<Step>) {
   tab = open_tab("/?puzzle=2")
   tab.set_frame_rate(20)
   tab.click("Turn sound off")  // Sound would move this test to a real browser, which is slower.
@@ -268,4 +267,26 @@ test "the page agrees with a plain model of a game" (is_by_eye: Bool, steps: Ste
     expect tab.texts(css("li:has(.earned)")) == model.acorns()
     expect tab.count(css("nav .earned")) == model.saved.size
   }
+}
+
+test "the page agrees with a plain model of a game" (is_by_eye: Bool, steps: Steps) {
+  set_time_limit(120s)
+  compare_with_model(is_by_eye, steps)
+}
+
+// Generated steps seldom lead back to the opening aim.
+test "the page agrees with the model on a look before, during or after a change that's undone" {
+  set_time_limit(120s)
+  (change, reverse_it) = each(
+    (Step.wind(6), Step.wind(5)),
+    (Step.aim(41), Step.aim(40)),
+    (Step.next_basket, Step.next_basket),
+    (Step.push, Step.take_back),
+    (Step.wind(6), Step.start_over),
+  )
+
+  var steps: List<Step> = [change, reverse_it]
+  look_at = each(0..=2)
+  for _ in 0..2 { steps.insert(look_at, :switch_spyglass) }
+  compare_with_model(is_by_eye: true, steps)
 }
