@@ -21,6 +21,7 @@ data Turn { round: Round, picked: Size = 0, push: Push = starting_push }
 var turn = first_turn()
 var history = undo.History<Turn>.new()
 var effort = Effort {}
+var has_begun = false
 
 // This is how things stood before a basket was taken back, for someone who's aiming by eye.
 pub var last_try: Round? = none
@@ -51,6 +52,7 @@ pub fn start_over() {
   @turn = first_turn()
   @history.clear()
   @effort = Effort {}
+  @has_begun = false
   @last_try = none
 }
 
@@ -114,10 +116,17 @@ fn end_trip() {
   if route.stop is :village(number) { progress.award(number, @round, @effort) }
 }
 
-live has_begun = @effort.pushes > 0
-  or @round.tension != starting_tension
-  or @turn.picked != 0
-  or @push != starting_push
+live is_opening_view = @effort.pushes == 0
+  and @round.tension == starting_tension
+  and @turn.picked == 0
+  and @push == starting_push
+
+// An attempt has still begun if the change that began it is undone.
+task notice_beginning {
+  run while not @is_opening_view
+
+  @has_begun = true
+}
 
 // The spyglass is on to begin with, so the view that a puzzle opens with is free. It counts from
 // the first change to the aim, until the last push has ended.
