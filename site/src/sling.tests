@@ -135,3 +135,11 @@ test "on a screen of any size, a tap sends nothing, and a pull runs from gentles
   tab.point_at(css(".sling"), 1.0, 100.0)
   expect strength(tab) == "strength 100"
 }
+
+test "starting over in the middle of the first drag ends the drag" {
+  tab = open_tab("/?puzzle=3")
+  pull_back(tab)
+  tab.press("r")
+  tab.pointer_up()
+  expect tab.count(css(".rider")) == 0 and strength(tab) == "strength 40"
+}
