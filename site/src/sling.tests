@@ -143,3 +143,23 @@ test "starting over in the middle of the first drag ends the drag" {
   tab.pointer_up()
   expect tab.count(css(".rider")) == 0 and strength(tab) == "strength 40"
 }
+
+test "a drag that's overtaken by a push, a take-back or a new start changes nothing more" {
+  set_time_limit(120s)
+  tab = open_tab("/?puzzle=3")
+  tab.set_frame_rate(20)
+  tab.click("Turn sound off")
+  (sent, key) = each((0, "p"), (0, "r"), (1, "p"), (1, "z"), (1, "r"))
+  for _ in 0..sent { tab.press("p") }
+  settle(tab)
+  tab.type("Give it a push", "90")
+  pull_back(tab)
+  tab.press(key)
+  settle(tab)
+  overtaken = tab.screen()
+  expect tab.count(css(".band")) == 0
+  point(tab, 450.0, 450.0)
+  if each(false, true) { tab.press("escape") }
+  tab.pointer_up()
+  expect tab.screen() == overtaken
+}
