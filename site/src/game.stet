@@ -23,6 +23,9 @@ var history = undo.History<Turn>.new()
 var effort = Effort {}
 var has_begun = false
 
+// This counts new starts, whether of the same puzzle or of another.
+pub var attempts = 0
+
 // This is how things stood before a basket was taken back, for someone who's aiming by eye.
 pub var last_try: Round? = none
 
@@ -49,6 +52,7 @@ pub live forecast = if settings.has_spyglass and @chosen is some(basket) {
 fn first_turn() -> Turn { Turn { round: Round(route.puzzle.level, starting_tension) } }
 
 pub fn start_over() {
+  @attempts += 1
   @turn = first_turn()
   @history.clear()
   @effort = Effort {}

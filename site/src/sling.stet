@@ -1,7 +1,6 @@
 // Pushing a basket by dragging back on the picture and letting go, as with a slingshot.
 import ./game
 import ./picture/frame
-import ./route
 import ./rules/run { Push, gentlest, hardest }
 
 // These are in the picture's units. A drag within the slack is just a click, and sends nothing.
@@ -58,10 +57,10 @@ pub fn cancel() {
   if @drag.take() is some(held) { game.aim(held.push_before) }
 }
 
-// A key can send a basket or change the puzzle in the middle of a drag. Letting go mustn't then
-// send another.
+// A key can send a basket, take one back or start a new attempt in the middle of a drag. Letting go
+// mustn't then send another.
 task forget_stale_drag {
-  restart on game.round.riders.size, route.stop
+  restart on game.round.riders.size, game.attempts
 
   @drag = none
 }
