@@ -35,6 +35,18 @@ test "with the spyglass off, only a try that was taken back is outlined" {
   expect not tab.is_checked("Spyglass")
 }
 
+test "the outline of the last try is where it ended, even if the winch was worked afterward" {
+  tab = open_tab("/?puzzle=3")
+  tab.click("Turn sound off")
+  tab.click("Spyglass")
+  take_turn(tab, "eggs", notch: 3, strength: 68)
+  ended = places(tab, ".rider")
+  tab.type("Tighten the line", "20")
+  tab.click("Take back")
+  expect tab.texts(css(".forecast")) == ["The outline shows where your last try ended."]
+  expect places(tab, ".outline") == ended
+}
+
 test "a basket that's taken back while it rolls leaves no outline, since it never stopped" {
   tab = open_tab("/")
   tab.click("Spyglass")
