@@ -163,11 +163,16 @@ data Model {
   has_begun: Bool = false,
   has_peeked: Bool = false,
   has_taken_back: Bool = false,
+  last_try: Round? = none,
   saved: Set<Text> = Set(),
 }
 
 fn Model.round(self) -> Round {
   play(puzzles[1].level, @sent) else panic("a push was refused")
+}
+
+fn Model.outlined(self) -> Round? {
+  if @has_spyglass { play(puzzles[1].level, @sent + [@aim]) } else { @last_try }
 }
 
 fn Model.acorns(self) -> List<Text> {
@@ -189,12 +194,15 @@ fn Model.push(edit self) -> Bool {
   @has_begun = true
   @notice()
   @sent.push(@aim)
+  @last_try = none
   @aim.basket = 1 - @aim.basket
   true
 }
 
-fn Model.take_back(edit self) {
+fn Model.take_back(edit self, is_rolling: Bool = false) {
+  ended = @round()
   @aim = @sent.pop() else return
+  @last_try = if is_rolling { none } else { some(ended) }
   @has_taken_back = true
 }
 
@@ -227,9 +235,10 @@ fn take_step(tab: BrowserTab, edit model: Model, step: Step) {
     :push_and_take_back => {
       tab.press("p")
       wait(10ms)
+      is_rolling = tab.count(css(".rolling")) > 0  // The shortest trips are over by now.
       tab.press("z")
       _ = model.push()
-      model.take_back()
+      model.take_back(is_rolling: is_rolling)
     }
     :take_back => {
       tab.press("z")
@@ -248,6 +257,11 @@ fn take_step(tab: BrowserTab, edit model: Model, step: Step) {
   model.notice()
 }
 
+fn hung_places(played: Round, tension: Tension) -> List<Text> {
+  line = cable.Cable { ..played.cable(), tension }
+  played.riders.map(rider => "translate({frame.point(line, rider.at)})")
+}
+
 fn compare_with_model(is_by_eye: Bool, steps: List<Step>) {
   tab = open_tab("/?puzzle=2")
   tab.set_frame_rate(20)
@@ -259,9 +273,9 @@ fn compare_with_model(is_by_eye: Bool, steps: List<Step>) {
   for step in steps + [:push_as_hinted, :push_as_hinted] {
     take_step(tab, edit model, step)
     played = model.round()
-    line = cable.Cable { ..played.cable(), tension: model.aim.tension }
-    expect places(tab, ".rider")
-      == played.riders.map(rider => "translate({frame.point(line, rider.at)})")
+    expect places(tab, ".rider") == hung_places(played, model.aim.tension)
+    outlines = model.outlined().map(ghost => hung_places(ghost, ghost.tension)) else []
+    expect places(tab, ".outline") == outlines
     expect tab.texts(css("h3 b"))[0] == "notch {model.aim.tension}"
     if not played.is_won() { expect tab.value("Give it a push") == "{model.aim.push}" }
     expect tab.texts(css("li:has(.earned)")) == model.acorns()
@@ -289,4 +303,18 @@ test "the page agrees with the model on a look before, during or after a change 
   look_at = each(0..=2)
   for _ in 0..2 { steps.insert(look_at, :switch_spyglass) }
   compare_with_model(is_by_eye: true, steps)
+}
+
+test "the page agrees with the model, whatever comes between a push and its take-back" {
+  set_time_limit(120s)
+  between: List<Step> = each(
+    [:wind(20)],
+    [:aim(1)],
+    [:switch_spyglass, :switch_spyglass],
+    [:aim(1), :push_and_take_back],
+    [:wind(1), :push_and_take_back],
+    [:wind(1), :push, :take_back],
+  )
+
+  compare_with_model(is_by_eye: true, [Step.push] + between + [:take_back])
 }
