@@ -26,7 +26,7 @@ var has_begun = false
 // This counts new starts, whether of the same puzzle or of another.
 pub var attempts = 0
 
-// This is how things stood before a basket was taken back, for someone who's aiming by eye.
+// This is how the push that was taken back had ended, for someone who's aiming by eye.
 pub var last_try: Round? = none
 
 pub live round = @turn.round
@@ -43,11 +43,8 @@ pub live can_send = @chosen is some(basket) and @round.can_send(basket)
 pub live can_take_back = @history.can_undo()
 pub live earned = acorns.earned(@round, @effort)
 
-pub live forecast = if settings.has_spyglass and @chosen is some(basket) {
-  @round.after(basket, @push)
-} else {
-  none
-}
+live outcome = if @chosen is some(basket) { @round.after(basket, @push) } else { none }
+pub live forecast = if settings.has_spyglass { @outcome } else { none }
 
 fn first_turn() -> Turn { Turn { round: Round(route.puzzle.level, starting_tension) } }
 
@@ -95,8 +92,11 @@ pub fn send() {
 
 pub fn take_back() {
   if not @can_take_back { return }
-  @last_try = if @round.is_rolling() { none } else { some(@round) }
+  has_stopped = not @round.is_rolling()
   @history.undo(edit @turn)
+
+  // The push is played again, since the winch may have been worked after it.
+  @last_try = if has_stopped { @outcome } else { none }
 }
 
 task roll {
