@@ -33,3 +33,13 @@ test "the game's keys do nothing while the rules are open" {
   tab.press("p")
   expect tab.count(css(".rider")) == 1
 }
+
+test "going back with a solution open doesn't give away another puzzle's" {
+  tab = open_tab("/?puzzle=10")
+  tab.click("1. First delivery")
+  tab.click("Hint")
+  tab.click("Show me a whole solution")
+  expect tab.texts(css("ol li")) == ["At notch 16, push Sid's apples with strength 66."]
+  tab.back()
+  expect tab.texts(css("ol li")) == []
+}
