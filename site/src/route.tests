@@ -62,3 +62,23 @@ test "an address that names no market gives the first puzzle" {
   tab = open_tab("/?market={each("0", "1000", "-1", "x", "", "99999999999999999999")}")
   expect tab.texts(css("h2")) == ["First delivery"]
 }
+
+test "a puzzle that Back leads to looks as it does in a new tab, whatever was done in the last" {
+  set_time_limit(120s)
+  address = each("/?puzzle=10", "/?market=3")
+  tab = open_tab(address)
+  tab.click("Turn sound off")
+  tab.click("Spyglass")
+  tab.click("3. That sinking feeling")
+  match each("aim", "take back", "hint") {
+    "aim" => for key in ["up", "b", "right"] { tab.press(key) }
+    "take back" => {
+      take_turn(tab, "eggs", notch: 3, strength: 68)
+      tab.click("Take back")
+    }
+    else => tab.click("Hint")
+  }
+
+  tab.back()
+  expect tab.screen() == open_tab(address).screen()
+}
