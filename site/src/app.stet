@@ -25,7 +25,7 @@ view Page() {
     <main>
       <div class="heading">
         <h2>{route.puzzle.title}</h2>
-        <HintButton/>
+        <HintButton key={route.puzzle.title}/>
         <RulesButton/>
         <p>{route.puzzle.story}</p>
       </div>
