@@ -47,6 +47,12 @@ pub fn Run.speed(self, at: Spot) -> F64 {
   (2.0 * gravity * height).sqrt()
 }
 
+// Only a basket of thousands of tonnes is too heavy for the gentlest push to move.
+pub proof fn a_basket_leaves_the_station_if_it_has_room(run: Run, barrier: Spot) {
+  require run.weight <= 3_000_000 and barrier > 0
+  claim run.energy(0) > 0 and run.stop(barrier) > 0
+}
+
 pub proof fn a_harder_push_never_stops_sooner(run: Run, harder: Push, barrier: Spot) {
   require harder >= run.push
 
