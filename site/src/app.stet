@@ -8,9 +8,11 @@ import ./progress
 import ./route { Trail }
 import ./settings
 import ./sling { Sling }
-import ./sound { SoundButton }
+import ./sound { SoundButton, Speaker, WebAudio }
 import ./spyglass { Spyglass }
 import ./words
+
+with Speaker = WebAudio {}
 
 // Only an award and the two settings write to storage, so nothing else can erase an acorn.
 claim never uses Storage.set except [progress.award, settings.set_spyglass, settings.set_sound]

@@ -3,8 +3,10 @@ import browser
 import icons { Icon }
 import ./settings
 
-// A browser allows sound only after a click or a key press, so this is made for the first note.
-var audio: AudioContext? = none
+// This is a port so that a test can hear what's played.
+pub port Speaker {
+  play(pitch: F64, seconds: F64, slide_to: F64, delay: F64)
+}
 
 pub fn ratchet(notch: Int) { note(500.0 + 25.0 * F64(notch), seconds: 0.04) }
 
@@ -21,20 +23,30 @@ pub fn cheer() {
 }
 
 fn note(pitch: F64, seconds: F64, slide_to: F64? = none, delay: F64 = 0.0) {
-  if not settings.has_sound { return }
-  if @audio is none and window.supports("AudioContext") { @audio = AudioContext() }
-  context = @audio else return
-  start = context.current_time + delay
-  tone = OscillatorNode(context, frequency: pitch, type: :triangle)
-  tone.frequency.set_value_at_time(pitch, start)
-  tone.frequency.exponential_ramp_to_value_at_time(slide_to else pitch, start + seconds)
-  volume = GainNode(context)
-  volume.gain.set_value_at_time(0.14, start)
-  volume.gain.exponential_ramp_to_value_at_time(0.001, start + seconds)
-  tone.connect(volume)
-  volume.connect(context.destination)
-  tone.start(start)
-  tone.stop(start + seconds)
+  if settings.has_sound { Speaker.play(pitch, seconds, slide_to else pitch, delay) }
+}
+
+// A browser allows sound only after a click or a key press, so this is made for the first note.
+var audio: AudioContext? = none
+
+pub data WebAudio {}
+
+pub WebAudio is Speaker {
+  fn play(self, pitch: F64, seconds: F64, slide_to: F64, delay: F64) {
+    if sound.audio is none and window.supports("AudioContext") { sound.audio = AudioContext() }
+    context = sound.audio else return
+    start = context.current_time + delay
+    tone = OscillatorNode(context, frequency: pitch, type: :triangle)
+    tone.frequency.set_value_at_time(pitch, start)
+    tone.frequency.exponential_ramp_to_value_at_time(slide_to, start + seconds)
+    volume = GainNode(context)
+    volume.gain.set_value_at_time(0.14, start)
+    volume.gain.exponential_ramp_to_value_at_time(0.001, start + seconds)
+    tone.connect(volume)
+    volume.connect(context.destination)
+    tone.start(start)
+    tone.stop(start + seconds)
+  }
 }
 
 pub view SoundButton() {

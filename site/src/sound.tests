@@ -1,0 +1,21 @@
+import test_tabs { open_tab }
+import ./helpers { settle }
+
+type Silent {}
+
+Silent is Speaker {
+  fn play(self, _pitch: F64, _seconds: F64, _slide_to: F64, _delay: F64) {}
+}
+
+// The winch clicks, the basket zips and clamps on, and the cheer has four notes.
+test "a win has its sounds, unless they're turned off" with test_tabs, Speaker = Silent {} {
+  tab = open_tab("/")
+  (switches, notes) = each((0, 7), (1, 0), (2, 7))
+  for label in ["Turn sound off", "Turn sound on"][..switches] { tab.click(label) }
+  tab.type("Tighten the line", "16")
+  tab.type("Give it a push", "66")
+  tab.click("Push")
+  settle(tab)
+  expect tab.is_visible("All delivered!")
+  expect Speaker.play.calls.size == notes
+}
