@@ -1,5 +1,6 @@
 import ./cable { slackest, tightest }
-import ./puzzle { play }
+import ./puzzle { play, starting_tension }
+import ./round { basket_width }
 import ./run { hardest }
 
 test "every puzzle can be won" { expect puzzles[each(0..puzzles.size)].is_solution_right() }
@@ -34,6 +35,32 @@ test "the runaway doesn't stop by Pip's on a slack line, however gently it's pus
   moves = puzzles[8].solution[..2] + [move(2, slackest, 1)]
   played = play(puzzles[8].level, moves) else panic("refused")
   expect played.riders[2].at > 700 + Villager.mouse.reach
+}
+
+test "the first delivery can't be made without tightening the line, as its hint says" {
+  for tension in slackest..=starting_tension {
+    for push in 1..=hardest {
+      expect play(puzzles[0].level, [move(0, tension, push)])?.is_won() == false
+    }
+  }
+}
+
+// Each row has a puzzle's number, the shopping in the basket ahead, and the basket behind it.
+test "where a hint says to hang one basket against another, the solution does" {
+  (number, ahead, behind) = each(
+    (6, Good.eggs, 2),
+    (7, Good.carrots, 1),
+    (8, Good.eggs, 3),
+    (9, Good.cheese, 3),
+    (10, Good.honey, 4),
+  )
+
+  errand = puzzles[number - 1]
+  played = play(errand.level, errand.solution) else panic("refused")
+  place = played.riders.find_where(rider => rider.basket == behind) else panic("never sent")
+  neighbor = played.riders[place - 1]
+  expect errand.level.contents(neighbor.basket)[0].good == ahead
+  expect neighbor.at - played.riders[place].at == basket_width
 }
 
 // Acorns are saved under a puzzle's number, so a new puzzle can only go at the end.
