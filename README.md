@@ -12,6 +12,21 @@ in Chromium.
     stet test
     stet release        # writes the site to site/dist
 
+## Open questions
+
+The brief doesn't settle these. Each says what the game does today, and then the alternative.
+
+- **Should a half-played round be kept?** A reload, "Start over" or another puzzle's link drops it
+  without asking, and the `r` key does too. It could be saved, or "Take back" could undo a new start.
+- **Should a market's acorns be kept?** A win shows them, and they're gone when you leave.
+- **Should a win that's copied earn every acorn?** Following the hint's solution earns all three, and
+  so does finding the pushes with the spyglass and repeating them after "Start over". Opening the
+  solution could cost "Judged by eye".
+- **Should the spyglass be one setting for all tabs?** Switching it on in one tab costs the third
+  acorn of a round that's under way in another, even a hidden one. Each tab could have its own.
+- **Where should "Market" lead from a market?** It's marked as the current page, but leads to the
+  visit's own random market, so it drops the round in any other. It could stay where it is.
+
 ## How to play
 
 1. **Tighten the line.** A slack line hangs lower, and carries a basket further.
@@ -41,6 +56,7 @@ These hold for calls that don't overflow. That would take weights far beyond the
 - **A basket clamps on where it first stops:** at the first centimeter where it has no energy left,
   or else against the basket ahead or the bottom station. It never rolls backward, and never slides
   once it's clamped. This binds every method that changes a round, including any that's added later.
+  Taking back and starting over replace the whole round, and are only tested.
 - **The frame rate makes no difference.** However long each frame lasts, a trip ends, and ends where
   the forecast said. That the page keeps calling for frames is only tested.
 - **A delivery counts just when** every basket has been sent, none is rolling, and the order's basket
@@ -61,7 +77,7 @@ These hold for calls that don't overflow. That would take weights far beyond the
 - **An award never removes or swaps a saved acorn,** and adds just those that were earned, under the
   one number that it's given. Nothing on the page writes to storage but an award and the two
   settings. That the page gives it the right number and round, and that the browser keeps the
-  result, is only tested.
+  result, is only tested. If what's saved can't be read, the next award starts afresh.
 
 The proofs take the formulas for the sag and the energy as they're written, and the tables of reach
 and weight too. No claim covers what the page draws.
@@ -85,9 +101,12 @@ and weight too. No claim covers what the page draws.
 - What the page shows and does: the drawing, the words, the spyglass, dragging, the keys, taking
   back, starting over and saving. Generated games of puzzle 2 are compared with a plain model, and
   the drawn baskets are measured in Chromium, once they've stopped swinging.
+- That the advice at a blocked station works, that a tap sends nothing on a small screen, that the
+  control with the focus is in sight, and that no note starts while the sound is off.
 
-Nothing checks the sounds, or that turning them off silences them, or that the words of a puzzle's
-hint are good advice.
+Nothing checks how the notes sound, or that a drag with another mouse button is ignored. Most hints
+are tested against their puzzle's solution, but a change to a hint's words wouldn't be noticed, and
+nor would moving a platform so little that the solution still wins.
 
 ## Where the brief was silent
 
