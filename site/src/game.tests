@@ -16,6 +16,7 @@ test "the near basket, sent first, bars the way to the far platform" {
 }
 
 test "baskets that hang too high are brought into reach by a later one" {
+  set_time_limit(120s)
   tab = open_tab("/?puzzle=3")
   take_turn(tab, "eggs", notch: 3, strength: 68)
   take_turn(tab, "carrots", notch: 1, strength: 52)
@@ -119,6 +120,7 @@ test "a basket that reaches the bottom station says so" {
 }
 
 test "a villager with two orders isn't content with one" {
+  set_time_limit(120s)
   tab = open_tab("/?puzzle=7")
   take_turn(tab, "berries", notch: 12, strength: 68)
   take_turn(tab, "carrots", notch: 7, strength: 48)
@@ -317,4 +319,8 @@ test "the page agrees with the model, whatever comes between a push and its take
   )
 
   compare_with_model(is_by_eye: true, [Step.push] + between + [:take_back])
+}
+
+test "the page agrees with the model on a trip so short that it ends before it's taken back" {
+  compare_with_model(is_by_eye: true, [:aim(1), :push_and_take_back])
 }

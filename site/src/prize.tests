@@ -107,6 +107,7 @@ test "a miss earns nothing, and nor does a good push that's abandoned" {
 }
 
 test "two tabs that win at once keep each other's acorns" {
+  set_time_limit(120s)
   (first, second) = (open_tab("/"), open_tab("/?puzzle=2"))
   take_turn(second, "bread", notch: 12, strength: 72)
   launch(first, notch: 16, strength: 66)

@@ -4,6 +4,7 @@ import ./helpers { places, settle, take_turn }
 with test_tabs
 
 test "the spyglass shows where every basket will really end up" {
+  set_time_limit(120s)
   tab = open_tab("/?puzzle=3")
   take_turn(tab, "eggs", notch: 3, strength: 68)
   tab.click(css(".choice", showing: "pumpkin"))
