@@ -37,6 +37,12 @@ test "the runaway doesn't stop by Pip's on a slack line, however gently it's pus
   expect played.riders[2].at > 700 + Villager.mouse.reach
 }
 
+test "the runaway can be won with the cheese well short of Pip" {
+  moves = [move(0, 5, 79), move(1, 6, 45), move(2, 16, 22), move(3, 2, 41)]
+  played = play(puzzles[8].level, moves) else panic("refused")
+  expect played.riders[2].at == 660 and played.is_won()
+}
+
 test "the first delivery can't be made without tightening the line, as its hint says" {
   for tension in slackest..=starting_tension {
     for push in 1..=hardest {
