@@ -95,7 +95,8 @@ and weight too. No claim covers what the page draws.
   by hand, and where a basket stops with a separate model that goes by forces.
 - How far each villager reaches: Pip 100 cm, Otis 115, Hazel 130, Fern 150 and Sid 180. So is what
   each good weighs.
-- That each puzzle can be won, and keeps the number that its acorns are saved under.
+- That each puzzle can be won, and keeps its platforms, its baskets and the number that its acorns
+  are saved under.
 - **That a market's number always gives the same village,** since people share them. A test holds
   all 999 to a digest, and another opens one on the page. Each market's hint and spacing are tested.
 - What the page shows and does: the drawing, the words, the spyglass, dragging, the keys, taking
@@ -105,8 +106,7 @@ and weight too. No claim covers what the page draws.
   control with the focus is in sight, and that no note starts while the sound is off.
 
 Nothing checks how the notes sound, or that a drag with another mouse button is ignored. Most hints
-are tested against their puzzle's solution, but a change to a hint's words wouldn't be noticed, and
-nor would moving a platform so little that the solution still wins.
+are tested against their puzzle's solution, but a change to a hint's words wouldn't be noticed.
 
 ## Where the brief was silent
 

@@ -1,5 +1,6 @@
 import codec
 import sha256
+import ./helpers { describe }
 import ./puzzle { play }
 
 test "every market gets made, and no two are alike" {
@@ -13,17 +14,6 @@ test "every market gets made, and no two are alike" {
 
   expect seen.size == count
   expect [3, 4, 5].all(size => sizes.has(size))
-}
-
-// Says all that makes one village differ from another, in words that a change of layout won't
-// alter.
-fn describe(level: Level) -> List<Text> {
-  orders = level.orders.map(order => {
-    Platform { villager, at, depth, side } = order.platform
-    "{order.good.label} in {order.basket} to {villager.title} at {at}, {depth}, {side.name}"
-  })
-
-  orders + ["sand {level.baskets.map(basket => "{basket.sand}").join(" ")}"]
 }
 
 test "market 1 is the village that it always was" {

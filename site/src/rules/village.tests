@@ -1,4 +1,5 @@
 import ./cable { slackest, tightest }
+import ./helpers { describe }
 import ./puzzle { play, starting_tension }
 import ./round { basket_width }
 import ./run { hardest }
@@ -75,6 +76,71 @@ test "each puzzle keeps its number" {
     "First delivery", "No overtaking", "That sinking feeling", "Good neighbors", "The long haul",
     "Dead weight", "Second helpings", "Sand in the gears", "Runaway", "Harvest feast",
   ]
+}
+
+// A kept round is played again from its pushes, so it relies on all of this. If this fails, undo
+// the change, or add the new puzzle at the end.
+test "each puzzle keeps its platforms, its shopping and its baskets" {
+  expected: List<List<Text>> = [
+    ["apples in 0 to Sid at 2200, 480, right", "sand 0"],
+    [
+      "honey in 0 to Fern at 1400, 430, left",
+      "bread in 1 to Hazel at 3000, 600, right",
+      "sand 0 0",
+    ],
+    [
+      "carrots in 0 to Hazel at 2200, 900, right",
+      "pumpkin in 1 to Sid at 1300, 800, left",
+      "eggs in 2 to Otis at 3100, 790, right",
+      "sand 0 0 0",
+    ],
+    [
+      "cheese in 0 to Pip at 1200, 480, right",
+      "berries in 1 to Fern at 2640, 720, left",
+      "apples in 1 to Hazel at 2790, 740, right",
+      "sand 0 0",
+    ],
+    [
+      "berries in 0 to Pip at 2100, 470, left",
+      "pumpkin in 1 to Otis at 3480, 600, left",
+      "bread in 2 to Hazel at 900, 250, right",
+      "sand 0 0 0",
+    ],
+    [
+      "bread in 0 to Otis at 3200, 720, right",
+      "eggs in 1 to Hazel at 1900, 960, right",
+      "sand 0 0 8",
+    ],
+    [
+      "carrots in 0 to Sid at 1700, 800, right",
+      "melon in 1 to Sid at 1700, 800, right",
+      "berries in 2 to Pip at 3000, 760, right",
+      "sand 0 0 0",
+    ],
+    [
+      "eggs in 0 to Pip at 2500, 980, right",
+      "bread in 1 to Otis at 1650, 720, left",
+      "honey in 2 to Hazel at 850, 400, left",
+      "sand 0 0 0 9",
+    ],
+    [
+      "melon in 0 to Otis at 2900, 1260, right",
+      "pumpkin in 1 to Hazel at 2000, 1420, right",
+      "cheese in 2 to Pip at 700, 720, left",
+      "sand 0 0 0 2",
+    ],
+    [
+      "honey in 0 to Fern at 800, 530, right",
+      "melon in 1 to Hazel at 2620, 1030, right",
+      "bread in 2 to Otis at 3400, 740, right",
+      "berries in 3 to Pip at 1880, 1000, right",
+      "eggs in 3 to Sid at 1730, 985, left",
+      "sand 0 0 0 0 5",
+    ],
+  ]
+
+  index = each(0..10)
+  expect describe(puzzles[index].level) == expected[index]
 }
 
 // An Order can't name two baskets, but a puzzle could still list the same shopping in both.
