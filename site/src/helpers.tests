@@ -1,4 +1,12 @@
-import test_tabs { BrowserTab, css, wait }
+import test_tabs { BrowserTab, css, open_tab, wait }
+
+// Sound would move a test to a real browser, and more frames would only make it slower.
+pub fn open_quietly(address: Str) -> BrowserTab {
+  tab = open_tab(address)
+  tab.set_frame_rate(20)
+  if tab.is_visible("Turn sound off") { tab.click("Turn sound off") }
+  tab
+}
 
 // Sets the winch and the push, and sends the chosen basket without waiting for it.
 pub fn launch(tab: BrowserTab, notch: Int, strength: Int) {
@@ -20,6 +28,12 @@ pub fn take_turn(tab: BrowserTab, basket: Str, notch: Int, strength: Int) {
 pub fn news(tab: BrowserTab) -> Text { tab.texts(css(".news")).join("") }
 
 pub fn orders(tab: BrowserTab) -> List<Text> { tab.texts(css(".order")) }
+
+pub fn awards(tab: BrowserTab) -> List<Text> { tab.texts(css("li:has(.earned)")) }
+
+pub fn saved_acorns(tab: BrowserTab, number: Int) -> Size {
+  tab.count(css("nav a[href='?puzzle={number}'] .earned"))
+}
 
 // Returns where each of these things is drawn.
 pub fn places(tab: BrowserTab, selector: Str) -> List<Text> {

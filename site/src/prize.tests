@@ -1,15 +1,9 @@
 import test_tabs { BrowserTab, css, open_tab, wait }
-import ./helpers { launch, settle, take_turn }
+import ./helpers { awards, launch, saved_acorns, settle, take_turn }
 
 with test_tabs
 
 fn win_first(tab: BrowserTab) { take_turn(tab, "apples", notch: 16, strength: 66) }
-
-fn awards(tab: BrowserTab) -> List<Text> { tab.texts(css("li:has(.earned)")) }
-
-fn saved_acorns(tab: BrowserTab, number: Int) -> Size {
-  tab.count(css("nav a[href='?puzzle={number}'] .earned"))
-}
 
 test "acorns from different attempts add up, and outlast a reload" {
   tab = open_tab("/")
