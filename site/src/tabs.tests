@@ -1,6 +1,6 @@
 // Playing in several tabs at once.
-import test_tabs { BrowserTab, css, wait }
-import ./helpers { awards, open_quietly, take_turn }
+import test_tabs { BrowserTab, css }
+import ./helpers { awards, open_quietly, places, settle, take_turn }
 
 with test_tabs
 
@@ -14,4 +14,65 @@ test "the spyglass in another tab doesn't cost an acorn" {
   expect second.is_checked("Spyglass") and not first.is_checked("Spyglass")
   take_turn(first, "honey", notch: 11, strength: 44)
   expect awards(first).size == 3
+}
+
+type Deed = wind | aim | next_basket | push | take_back | start_over | spyglass | reload | move_on
+type Deeds = List<Deed> where it.size <= 5
+
+fn carry_out(tab: BrowserTab, deed: Deed) {
+  match deed {
+    :wind => tab.press("up")
+    :aim => tab.press("right")
+    :next_basket => tab.press("b")
+    :push => tab.press("p")
+    :take_back => tab.press("z")
+    :start_over => tab.press("r")
+    :spyglass => tab.click("Spyglass")
+    :reload => tab.reload()
+    :move_on => tab.click("1. First delivery")
+  }
+
+  settle(tab)
+}
+
+fn round_on_show(tab: BrowserTab) -> List<Text> {
+  tab.texts(css("main"))
+    + places(tab, ".rider")
+    + places(tab, ".outline")
+    + tab.texts(css(".choice[aria-pressed=true]"))
+}
+
+fn play_beside(is_by_eye: Bool, deeds: [Deed]) {
+  (mine, other) = (open_quietly("/?puzzle=2"), open_quietly("/?puzzle=2"))
+  if is_by_eye { mine.click("Spyglass") }
+  take_turn(mine, "bread", notch: 12, strength: 72)
+  before = round_on_show(mine)
+  for deed in deeds {
+    carry_out(other, deed)
+    expect round_on_show(mine) == before and mine.is_checked("Spyglass") == not is_by_eye
+  }
+
+  take_turn(mine, "honey", notch: 11, strength: 44)
+  expect awards(mine).size == if is_by_eye { 3 } else { 2 }
+}
+
+test "nothing that's done in one tab changes the round in another" (is_by_eye: Bool, deeds: Deeds) {
+  set_time_limit(120s)
+  play_beside(is_by_eye, deeds)
+}
+
+test "a page that's opened or reloaded starts with the spyglass as it was last chosen in any tab" {
+  tabs = [open_quietly("/"), open_quietly("/?puzzle=2")]
+  var last_choice = true
+  for _ in 0..3 {
+    tab = tabs[each(0, 1)]
+    last_choice = not tab.is_checked("Spyglass")
+    tab.click("Spyglass")
+  }
+
+  expect open_quietly("/?market=3").is_checked("Spyglass") == last_choice
+  for tab in tabs {
+    tab.reload()
+    expect tab.is_checked("Spyglass") == last_choice
+  }
 }
