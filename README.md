@@ -12,21 +12,6 @@ in Chromium.
     stet test
     stet release        # writes the site to site/dist
 
-## Open questions
-
-The brief doesn't settle these. Each says what the game does today, and then the alternative.
-
-- **Should a half-played round be kept?** A reload, "Start over" or another puzzle's link drops it
-  without asking, and the `r` key does too. It could be saved, or "Take back" could undo a new start.
-- **Should a market's acorns be kept?** A win shows them, and they're gone when you leave.
-- **Should a win that's copied earn every acorn?** Following the hint's solution earns all three, and
-  so does finding the pushes with the spyglass and repeating them after "Start over". Opening the
-  solution could cost "Judged by eye".
-- **Should the spyglass be one setting for all tabs?** Switching it on in one tab costs the third
-  acorn of a round that's under way in another, even a hidden one. Each tab could have its own.
-- **Where should "Market" lead from a market?** It's marked as the current page, but leads to the
-  visit's own random market, so it drops the round in any other. It could stay where it is.
-
 ## How to play
 
 1. **Tighten the line.** A slack line hangs lower, and carries a basket further.
@@ -43,7 +28,10 @@ spyglass. They're kept in the browser, though a market's aren't, and nor is a ha
 The spyglass is on to begin with, so the view that a puzzle opens with is free. It costs the third
 acorn if it's on at any time from when you first change the winch, the basket or the strength, or
 push, until the last basket settles. Switching it off again doesn't undo that, but "Start over"
-begins a new attempt. Hints cost nothing.
+begins a new attempt, which can earn every acorn. Hints and solutions cost nothing.
+
+Each tab has its own spyglass switch. A page that's opened or reloaded starts with the last choice
+that was made in any tab.
 
 ## The rules
 

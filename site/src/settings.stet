@@ -4,9 +4,13 @@ import storage
 live spyglass = storage.slot("treetop-zip.spyglass", true)
 live sound = storage.slot("treetop-zip.sound", true)
 
-pub live has_spyglass = @spyglass.value
+// Each tab has its own switch, which starts at the last choice that was made in any.
+pub var has_spyglass = @spyglass.value
 pub live has_sound = @sound.value
 
-pub fn set_spyglass(is_on: Bool) { @spyglass.set(is_on) }
+pub fn set_spyglass(is_on: Bool) {
+  @has_spyglass = is_on
+  @spyglass.set(is_on)
+}
 
 pub fn set_sound(is_on: Bool) { @sound.set(is_on) }
