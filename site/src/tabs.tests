@@ -17,7 +17,6 @@ test "the spyglass in another tab doesn't cost an acorn" {
 }
 
 type Deed = wind | aim | next_basket | push | take_back | start_over | spyglass | reload | move_on
-type Deeds = List<Deed> where it.size <= 5
 
 fn carry_out(tab: BrowserTab, deed: Deed) {
   match deed {
@@ -42,23 +41,22 @@ fn round_on_show(tab: BrowserTab) -> List<Text> {
     + tab.texts(css(".choice[aria-pressed=true]"))
 }
 
-fn play_beside(is_by_eye: Bool, deeds: [Deed]) {
+test "nothing that's done in one tab changes the round in another" {
+  set_time_limit(120s)
+  (is_by_eye, first_deed) = (each(false, true), Deed.all[each(0..Deed.all.size)])
   (mine, other) = (open_quietly("/?puzzle=2"), open_quietly("/?puzzle=2"))
   if is_by_eye { mine.click("Spyglass") }
   take_turn(mine, "bread", notch: 12, strength: 72)
   before = round_on_show(mine)
-  for deed in deeds {
+
+  // Between them, the runs have each deed followed by every other.
+  for deed in Deed.all.flat_map(next => [first_deed, next]) {
     carry_out(other, deed)
     expect round_on_show(mine) == before and mine.is_checked("Spyglass") == not is_by_eye
   }
 
   take_turn(mine, "honey", notch: 11, strength: 44)
   expect awards(mine).size == if is_by_eye { 3 } else { 2 }
-}
-
-test "nothing that's done in one tab changes the round in another" (is_by_eye: Bool, deeds: Deeds) {
-  set_time_limit(120s)
-  play_beside(is_by_eye, deeds)
 }
 
 test "a page that's opened or reloaded starts with the spyglass as it was last chosen in any tab" {
