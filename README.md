@@ -59,9 +59,9 @@ These hold for calls that don't overflow. That would take weights far beyond the
 - **A hanging basket never shortens the next one's run,** except by being in its way. A harder push
   never stops sooner, and tightening never lowers the cable.
 - **The winch is locked** while a basket rolls, and once the last has settled.
-- **No acorn is earned without a win.** A win earns the first, the second just if there were as many
-  pushes as baskets, and the third just if no look through the spyglass was noted. Counting the
-  pushes and noting a look are only tested.
+- **No acorn is earned without a win.** A win earns the first, the second just if no take-back was
+  noted, and the third just if no look through the spyglass was. A take-back is always noted, and an
+  attempt never forgets either. Noting a look is only tested.
 - **An award never removes or swaps a saved acorn,** and adds just those that were earned, under the
   one number that it's given. Nothing on the page writes to storage but an award and the two
   settings. That the page gives it the right number and round, and that the browser keeps the
@@ -108,12 +108,13 @@ are tested against their puzzle's solution, but a change to a hint's words would
 
 ## The code
 
-site/src/rules/ has the rules, with no vars or views. Read cable, run, level and round, in that
-order. site/src/picture/ draws a round. In site/src/, game.stet holds the state, app.stet lays out
+site/src/rules/ has the rules, with no vars or views. Read cable, run, level, round and attempt, in
+that order. site/src/picture/ draws a round. In site/src/, game.stet holds the state, app.stet lays out
 the page, and the other files are its controls. Tests are beside what they test.
 
-It uses Stet's look, icons, dialog, shortcuts and extra/undo. These parts were left out:
+It uses Stet's look, icons, dialog and shortcuts. These parts were left out:
 
+- extra/undo, since its steps can't be read out to be saved.
 - extra/data_table, since the baskets are buttons to choose from, and not a table.
 - extra/sortable, since baskets are sent one at a time and there's no list to arrange. Its
   `dragging` has a finger rest before it moves, where a slingshot has to answer at once.

@@ -1,11 +1,9 @@
 // The state of the game that's being played.
-import extra/undo
 import ./progress
 import ./route
-import ./rules/acorns { Effort }
+import ./rules/acorns
+import ./rules/attempt { Attempt }
 import ./rules/cable { Tension }
-import ./rules/puzzle { starting_tension }
-import ./rules/round { Round }
 import ./rules/run { Push }
 import ./settings
 import ./sound
@@ -13,48 +11,29 @@ import ./sound
 // Baskets run a little faster than they really would, so that nobody has to wait long.
 const playback_rate = 1.3
 
-const starting_push = 40
-
-// Taking a basket back restores all of this, so that the push can be tried again with one change.
-data Turn { round: Round, picked: Size = 0, push: Push = starting_push }
-
-var turn = first_turn()
-var history = undo.History<Turn>.new()
-var effort = Effort {}
-var has_begun = false
+var attempt = Attempt(route.puzzle.level)
 
 // This counts new starts, whether of the same puzzle or of another.
 pub var attempts = 0
 
-// This is how the push that was taken back had ended, for someone who's aiming by eye.
-pub var last_try: Round? = none
-
-pub live round = @turn.round
-pub live push = @turn.push
-
-// Once the basket that was picked has gone, the first that's left takes its place.
-pub live chosen = if @round.is_sent(@turn.picked) {
-  @round.waiting().first()
-} else {
-  some(@turn.picked)
-}
+pub live round = @attempt.round
+pub live chosen = @attempt.chosen
+pub live push = @attempt.push
+pub live last_try = @attempt.last_outcome()
 
 pub live can_send = @chosen is some(basket) and @round.can_send(basket)
-pub live can_take_back = @history.can_undo()
-pub live earned = acorns.earned(@round, @effort)
+pub live can_take_back = @attempt.can_take_back()
+pub live earned = acorns.earned(@round, @attempt.effort)
 
-live outcome = if @chosen is some(basket) { @round.after(basket, @push) } else { none }
-pub live forecast = if settings.has_spyglass { @outcome } else { none }
-
-fn first_turn() -> Turn { Turn { round: Round(route.puzzle.level, starting_tension) } }
+pub live forecast = if settings.has_spyglass and @chosen is some(basket) {
+  @round.after(basket, @push)
+} else {
+  none
+}
 
 pub fn start_over() {
   @attempts += 1
-  @turn = first_turn()
-  @history.clear()
-  @effort = Effort {}
-  @has_begun = false
-  @last_try = none
+  @attempt = Attempt(route.puzzle.level)
 }
 
 task follow_route {
@@ -63,9 +42,7 @@ task follow_route {
   start_over()
 }
 
-pub fn choose(basket: Size) {
-  if @round.waiting().has(basket) { @turn.picked = basket }
-}
+pub fn choose(basket: Size) { @attempt.choose(basket) }
 
 pub fn choose_next() {
   current = @chosen else return
@@ -74,30 +51,17 @@ pub fn choose_next() {
 }
 
 pub fn wind(tension: Tension) {
-  @turn.round.wind(tension)
+  @attempt.wind(tension)
   if @round.tension == tension { sound.ratchet(tension) }
 }
 
-pub fn aim(strength: Push) { @turn.push = strength }
+pub fn aim(strength: Push) { @attempt.aim(strength) }
 
 pub fn send() {
-  basket = @chosen else return
-  before = copy @turn
-  if not @turn.round.send(basket, @push) { return }
-  @history.record(before)
-  @effort.pushes += 1
-  sound.zip(@push)
-  @last_try = none
+  if @attempt.send() { sound.zip(@push) }
 }
 
-pub fn take_back() {
-  if not @can_take_back { return }
-  has_stopped = not @round.is_rolling()
-  @history.undo(edit @turn)
-
-  // The push is played again, since the winch may have been worked after it.
-  @last_try = if has_stopped { @outcome } else { none }
-}
+pub fn take_back() { @attempt.take_back() }
 
 task roll {
   run while @round.is_rolling()
@@ -107,7 +71,7 @@ task roll {
     now = await Window.next_frame()
 
     // A hidden tab gets no frames, so a long gap counts as a short one.
-    @turn.round.roll_for(min(now - last_frame, 50.0) / 1000.0 * playback_rate)
+    @attempt.roll_for(min(now - last_frame, 50.0) / 1000.0 * playback_rate)
     last_frame = now
     if not @round.is_rolling() { end_trip() }
   }
@@ -117,25 +81,11 @@ fn end_trip() {
   sound.clamp()
   if not @round.is_won() { return }
   sound.cheer()
-  if route.stop is :village(number) { progress.award(number, @round, @effort) }
+  if route.stop is :village(number) { progress.award(number, @round, @attempt.effort) }
 }
 
-live is_opening_view = @effort.pushes == 0
-  and @round.tension == starting_tension
-  and @turn.picked == 0
-  and @push == starting_push
-
-// An attempt has still begun if the change that began it is undone.
-task notice_beginning {
-  run while not @is_opening_view
-
-  @has_begun = true
-}
-
-// The spyglass is on to begin with, so the view that a puzzle opens with is free. It counts from
-// the first change to the aim, until the last push has ended.
 task notice_spyglass {
-  run while settings.has_spyglass and @has_begun and not @round.is_over()
+  run while settings.has_spyglass and @attempt.would_look_cost()
 
-  @effort.has_peeked = true
+  @attempt.look()
 }

@@ -1,7 +1,9 @@
 import test_tabs { BrowserTab, css, open_tab, wait }
 import ./helpers { launch, news, orders, places, settle, take_turn }
 import ./picture/frame
+import ./rules/cable
 import ./rules/puzzle { Move, play }
+import ./rules/round { Round }
 import ./rules/village { puzzles }
 
 with test_tabs

@@ -1,6 +1,6 @@
 // The acorns that a puzzle can earn. They needn't all be earned in the same attempt.
 import json { Json }
-import ./round { Round, a_finished_round_has_one_rider_for_each_basket }
+import ./round { Round }
 
 pub data Acorns { delivered: Bool = false, first_try: Bool = false, by_eye: Bool = false }
 Acorns is Json
@@ -19,22 +19,16 @@ spec fn holds(saved: Map<Int, Acorns>, puzzle: Int, kind: Kind) -> Bool {
   saved.get(puzzle) is some(acorns) and acorns.has(kind)
 }
 
-// `pushes` counts those that were taken back too.
-pub data Effort { pushes: Int = 0, has_peeked: Bool = false }
+pub data Effort { has_taken_back: Bool = false, has_peeked: Bool = false }
 
 pub fn earned(round: Round, effort: Effort) -> Acorns {
   claim if not round.is_won() { result.count() == 0 }
   claim result.delivered == round.is_won()
-  claim result.first_try == (round.is_won() and effort.pushes == round.level.baskets.size)
+  claim result.first_try == (round.is_won() and not effort.has_taken_back)
   claim result.by_eye == (round.is_won() and not effort.has_peeked)
 
   if not round.is_won() { return Acorns {} }
-  proof a_finished_round_has_one_rider_for_each_basket(round)
-  Acorns {
-    delivered: true,
-    first_try: effort.pushes == round.riders.size,
-    by_eye: not effort.has_peeked,
-  }
+  Acorns { delivered: true, first_try: not effort.has_taken_back, by_eye: not effort.has_peeked }
 }
 
 pub fn Acorns.merged(self, other: Acorns) -> Acorns {
