@@ -41,3 +41,16 @@ pub fn places(tab: BrowserTab, selector: Str) -> List<Text> {
     tab.attribute(css(":nth-child({i + 1} of {selector})"), "transform") else ""
   })
 }
+
+// Returns how far each basket is from the top station, in centimeters.
+pub fn spots(tab: BrowserTab) -> List<Int> {
+  places(tab, ".rider").map(place => {
+    x = place.replace("translate(", "").cut(',').0.to_float() else panic("no number in {place}")
+    ((x - 150.0) * 5.0).round().to_int() else panic("no spot at {x}")
+  })
+}
+
+// Returns the notch, the strength and the shopping in the chosen basket.
+pub fn aim(tab: BrowserTab) -> List<Text> {
+  tab.texts(css("h3 b")) + tab.texts(css(".choice[aria-pressed=true] .order"))
+}
