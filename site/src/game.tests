@@ -153,6 +153,8 @@ type Step =
   | start_over
   | switch_spyglass
   | reload
+  | push_and_reload
+  | leave_and_return
 
 type Steps = List<Step> where it.size <= 8
 
@@ -164,6 +166,7 @@ data Model {
   sent: List<Move> = [],
   aim: Move = opening,
   has_spyglass: Bool = true,
+  last_choice_of_spyglass: Bool = true,
   has_begun: Bool = false,
   has_peeked: Bool = false,
   has_taken_back: Bool = false,
@@ -210,6 +213,20 @@ fn Model.take_back(edit self, is_rolling: Bool = false) {
   @has_taken_back = true
 }
 
+fn Model.start_over(edit self) {
+  self = Model {
+    has_spyglass: @has_spyglass,
+    last_choice_of_spyglass: @last_choice_of_spyglass,
+    saved: @saved,
+  }
+}
+
+fn Model.reopen(edit self, is_rolling: Bool = false) {
+  has_pushed = not @sent.is_empty() or @has_taken_back
+  if not has_pushed or (@round().is_won() and not is_rolling) { return @start_over() }
+  if not @has_peeked { @has_spyglass = false }
+}
+
 fn take_step(tab: BrowserTab, edit model: Model, step: Step) {
   match step {
     :wind(tension) => if model.sent.size < 2 {
@@ -228,7 +245,6 @@ fn take_step(tab: BrowserTab, edit model: Model, step: Step) {
       tab.press("p")
       settle(tab)
       _ = model.push()
-      for acorn in model.acorns() { model.saved.add(acorn) }
     }
     :push_as_hinted => if puzzles[1].solution.get(model.sent.size) is some(move) {
       if model.aim.basket != move.basket { take_step(tab, edit model, :next_basket) }
@@ -248,17 +264,32 @@ fn take_step(tab: BrowserTab, edit model: Model, step: Step) {
       tab.press("z")
       model.take_back()
     }
-    :start_over | :reload => {
-      if step == :reload { tab.reload() } else { tab.press("r") }
-      model = Model { has_spyglass: model.has_spyglass, saved: model.saved }
+    :start_over => {
+      tab.press("r")
+      model.start_over()
+    }
+    :reload | :push_and_reload => {
+      if step == :push_and_reload { tab.press("p") }
+      is_rolling = step == :push_and_reload and model.push()
+      tab.reload()
+      settle(tab)
+      model.has_spyglass = model.last_choice_of_spyglass
+      model.reopen(is_rolling: is_rolling)
+    }
+    :leave_and_return => {
+      tab.click("1. First delivery")
+      tab.back()
+      model.reopen()
     }
     :switch_spyglass => {
       tab.click("Spyglass")
       model.has_spyglass = not model.has_spyglass
+      model.last_choice_of_spyglass = model.has_spyglass
     }
   }
 
   model.notice()
+  for acorn in model.acorns() { model.saved.add(acorn) }
 }
 
 fn hung_places(played: Round, tension: Tension) -> List<Text> {
@@ -282,6 +313,7 @@ fn compare_with_model(is_by_eye: Bool, steps: List<Step>) {
     expect places(tab, ".outline") == outlines
     expect tab.texts(css("h3 b"))[0] == "notch {model.aim.tension}"
     if not played.is_won() { expect tab.value("Give it a push") == "{model.aim.push}" }
+    expect tab.is_checked("Spyglass") == model.has_spyglass
     expect tab.texts(css("li:has(.earned)")) == model.acorns()
     expect tab.count(css("nav .earned")) == model.saved.size
   }
@@ -325,4 +357,22 @@ test "the page agrees with the model, whatever comes between a push and its take
 
 test "the page agrees with the model on a trip so short that it ends before it's taken back" {
   compare_with_model(is_by_eye: true, [:aim(1), :push_and_take_back])
+}
+
+test "the page agrees with the model on a round that's reopened at any stage" {
+  set_time_limit(120s)
+  before: List<Step> = each(
+    [:wind(9), :switch_spyglass],
+    [:push_as_hinted, :wind(9), :aim(9)],
+    [:push_as_hinted, :switch_spyglass, :switch_spyglass],
+    [:push, :take_back, :next_basket, :wind(9)],
+    [:push, :push, :switch_spyglass],
+    [:push_as_hinted, :wind(11), :aim(44)],
+    [:push_as_hinted, :push_as_hinted],
+    [:push_as_hinted, :push_as_hinted, :take_back],
+    [:push, :start_over],
+  )
+
+  reopening = each(Step.reload, Step.push_and_reload, Step.leave_and_return)
+  compare_with_model(is_by_eye: true, before + [reopening, :reload, :take_back])
 }
