@@ -19,7 +19,8 @@ spec fn holds(saved: Map<Int, Acorns>, puzzle: Int, kind: Kind) -> Bool {
   saved.get(puzzle) is some(acorns) and acorns.has(kind)
 }
 
-pub data Effort { has_taken_back: Bool = false, has_peeked: Bool = false }
+pub data Effort { has_taken_back: Bool, has_peeked: Bool }
+Effort is Json
 
 pub fn earned(round: Round, effort: Effort) -> Acorns {
   claim if not round.is_won() { result.count() == 0 }

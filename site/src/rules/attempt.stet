@@ -1,6 +1,7 @@
 // A round, with all that the player has chosen in it and all that counts against its acorns.
+import json { Json }
 import ./acorns { Effort }
-import ./cable { Tension }
+import ./cable { Spot, Tension, span }
 import ./level { Level }
 import ./puzzle { Move, play, starting_tension }
 import ./round { Round }
@@ -19,7 +20,7 @@ pub type Attempt {
   last_try: Move? = none,
   // An attempt has still begun if the change that began it is undone.
   has_begun: Bool = false,
-  pub readonly effort: Effort = Effort {},
+  pub readonly effort: Effort = Effort { has_taken_back: false, has_peeked: false },
 }
   claim @moves.size == @round.riders.size
   // No basket leaves the cable without that being noted, and nothing that's noted is forgotten.
@@ -32,7 +33,8 @@ pub type Attempt {
   }
 
 pub fn Attempt.new(level: Level) -> Attempt {
-  claim result.effort == Effort {} and result.round.riders.is_empty()
+  claim not result.effort.has_taken_back and not result.effort.has_peeked
+  claim result.round.level == level and result.round.riders.is_empty()
 
   round = Round(level, starting_tension)
   Attempt { round, chosen: round.waiting().first() }
@@ -96,4 +98,78 @@ pub fn Attempt.would_look_cost(self) -> Bool {
 
 pub fn Attempt.look(edit self) {
   if @would_look_cost() { @effort.has_peeked = true }
+}
+
+// This is all of an attempt that only the player changes.
+pub data Choices {
+  moves: List<Move>,
+  tension: Tension,
+  chosen: Size?,
+  push: Push,
+  last_try: Move?,
+  effort: Effort,
+}
+
+Choices is Json
+
+pub data Kept { choices: Choices, rolling_at: Spot? }
+Kept is Json { is_saved = true }
+
+pub fn Attempt.choices(self) -> Choices {
+  Choices {
+    moves: @moves,
+    tension: @round.tension,
+    chosen: @chosen,
+    push: @push,
+    last_try: @last_try,
+    effort: @effort,
+  }
+}
+
+// Returns what it takes to reopen this, or none before its first push and once it's won.
+pub fn Attempt.kept(self) -> Kept? {
+  claim (result is none)
+    == (@round.is_won() or (@round.riders.is_empty() and not @effort.has_taken_back))
+
+  if @round.is_won() or (@moves.is_empty() and not @effort.has_taken_back) { return none }
+  Kept {
+    choices: @choices(),
+    rolling_at: if @round.is_rolling() { @round.riders.last()?.at } else { none },
+  }
+}
+
+// Plays what was kept over again, and returns none unless that leads to just what was kept.
+pub fn reopen(level: Level, kept: Kept) -> Attempt? {
+  // Whatever was stored, reopening never hands out a win, or lets off what counted against it.
+  claim if result is some(attempt) {
+    not attempt.round.is_won() and attempt.effort == kept.choices.effort
+  }
+
+  choices = kept.choices
+  var attempt = Attempt(level)
+  for move in choices.moves { attempt.replay(move) }
+  if choices.last_try is some(move) {
+    attempt.replay(move)
+    attempt.round.roll(span)
+    attempt.take_back()
+  }
+
+  // Even no distance would end the trip of a basket that has no room to leave the station.
+  if kept.rolling_at != 0 { attempt.round.roll(kept.rolling_at else span) }
+  attempt.wind(choices.tension)
+  if choices.chosen is some(basket) { attempt.choose(basket) }
+  attempt.aim(choices.push)
+  attempt.has_begun = true
+  if choices.effort.has_taken_back { attempt.effort.has_taken_back = true }
+  attempt.effort.has_peeked = choices.effort.has_peeked
+  if attempt.kept() == kept { attempt } else { none }
+}
+
+// Lets any trip end, and then makes this push if it can be made.
+fn Attempt.replay(edit self, move: Move) {
+  @round.roll(span)
+  @wind(move.tension)
+  @choose(move.basket)
+  @aim(move.push)
+  _ = @send()
 }

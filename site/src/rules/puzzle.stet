@@ -1,4 +1,5 @@
 // A level, with the words that go with it and one way to win it.
+import json { Json }
 import ./cable { Tension }
 import ./level { Level }
 import ./round { Round }
@@ -7,6 +8,7 @@ import ./run { Push }
 pub const starting_tension = 5
 
 pub data Move { basket: Size, tension: Tension, push: Push }
+Move is Json
 
 pub data Puzzle { title: Text, story: Text, hint: Text, level: Level, solution: List<Move> }
 

@@ -1,0 +1,135 @@
+import json
+import ./market
+import ./village { puzzles }
+
+type Step =
+  | choose(Basket)
+  | wind(Tension)
+  | aim(Push)
+  | send
+  | send_as_hinted
+  | roll_a_little
+  | settle
+  | take_back
+  | look
+
+type Basket = Int where 0 <= it <= 5
+
+// The two that follow the ten puzzles are markets.
+type Place = Int where 0 <= it < 12
+
+fn puzzle_at(place: Place) -> puzzle.Puzzle {
+  if place < 10 { puzzles[place] } else { market.generate(place) }
+}
+
+fn take_step(edit attempt: Attempt, solution: [Move], step: Step) {
+  match step {
+    :choose(basket) => attempt.choose(basket)
+    :wind(tension) => attempt.wind(tension)
+    :aim(push) => attempt.aim(push)
+    :send => _ = attempt.send()
+    :send_as_hinted => if solution.get(attempt.moves.size) is some(move) { attempt.replay(move) }
+    :roll_a_little => attempt.roll_for(0.05)
+    :settle => attempt.round.roll(span)
+    :take_back => attempt.take_back()
+    :look => attempt.look()
+  }
+}
+
+fn read_back(attempt: Attempt) -> Attempt? {
+  text = json.encode(try attempt.kept())
+  reopen(attempt.round.level, try json.try_decode<Kept>(text))
+}
+
+// This compares whole attempts, so it also covers a field that's added later.
+test "from its first push until it's won, an attempt reopens as the very same" (
+  place: Place,
+  steps: List<Step>,
+) {
+  made = puzzle_at(place)
+  var attempt = Attempt(made.level), has_pushed = false
+  for step in steps {
+    take_step(edit attempt, made.solution, step)
+    if attempt.round.is_rolling() { has_pushed = true }
+    expect read_back(attempt)
+      == if has_pushed and not attempt.round.is_won() { some(attempt) } else { none }
+  }
+}
+
+test "a winning push reopens at each frame of its trip, until it has won" {
+  made = puzzle_at(each(0..12))
+  var attempt = Attempt(made.level)
+  for move in made.solution { attempt.replay(move) }
+  while attempt.round.is_rolling() {
+    expect read_back(attempt) == attempt
+    attempt.roll_for(0.1)
+  }
+
+  expect attempt.round.is_won() and attempt.kept() is none
+}
+
+test "a basket that has no room to leave the station reopens before its trip ends, and after" {
+  var attempt = Attempt(puzzles[7].level)
+  first = Move { basket: 0, tension: 20, push: 18 }
+  attempt.replay(first)
+  attempt.round.roll(span)
+  expect attempt.round.barrier() == 0
+  attempt.replay(Move { ..first, basket: 1 })
+  expect attempt.round.is_rolling() and read_back(attempt) == attempt
+  attempt.roll_for(0.05)
+  expect not attempt.round.is_rolling() and read_back(attempt) == attempt
+}
+
+// In puzzle 2, the bread stops at 2991, and the honey then wins.
+const bread = Move { basket: 1, tension: 12, push: 72 }
+const honey = Move { basket: 0, tension: 11, push: 44 }
+
+test "a round that couldn't have been played isn't reopened" {
+  clean = Effort { has_taken_back: false, has_peeked: false }
+  retried = Effort { ..clean, has_taken_back: true }
+  good = Choices { moves: [bread], tension: 12, chosen: 0, push: 72, last_try: none, effort: clean }
+  both = Choices { ..good, moves: [bread, honey], tension: 11, chosen: none }
+  playable: List<(Choices, Spot?)> = [
+    (good, none),
+    (good, 2990),
+    (both, 100),
+    (Choices { ..good, last_try: honey, effort: retried }, none),
+  ]
+
+  for (choices, rolling_at) in playable {
+    expect reopen(puzzles[1].level, Kept { choices, rolling_at }) is not none
+  }
+
+  unplayable: List<(Choices, Spot?)> = [
+    (Choices { ..good, moves: [] }, none),
+    (Choices { ..good, moves: [], effort: retried }, 0),
+    (Choices { ..good, moves: [bread, bread] }, none),
+    (Choices { ..good, moves: [Move { ..bread, basket: 2 }] }, none),
+    (Choices { ..both, moves: [Move { basket: 1, tension: 20, push: 1 }, honey] }, none),
+    (Choices { ..good, chosen: 1 }, none),
+    (Choices { ..good, chosen: 2 }, none),
+    (Choices { ..good, chosen: none }, none),
+    (Choices { ..good, tension: 13 }, 100),
+    (Choices { ..good, last_try: honey }, none),
+    (Choices { ..good, last_try: bread, effort: retried }, none),
+    (Choices { ..good, last_try: honey, effort: retried }, 100),
+    (good, 2991),
+    (both, none),
+    (Choices { ..both, moves: [bread, Move { ..honey, push: 100 }], tension: 12 }, none),
+  ]
+
+  for (choices, rolling_at) in unplayable {
+    expect reopen(puzzles[1].level, Kept { choices, rolling_at }) is none
+  }
+}
+
+test "whatever was stored, it's refused or can be played on" (
+  place: Place,
+  kept: Kept,
+  steps: List<Step>,
+) {
+  made = puzzle_at(place)
+  var attempt = reopen(made.level, kept) else return
+  for step in steps { take_step(edit attempt, made.solution, step) }
+  expect attempt.round.is_won() or read_back(attempt) == attempt
+}
