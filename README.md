@@ -23,7 +23,7 @@ The spyglass outlines where the next push will end. You can take baskets back, a
 a hint and a solution. "How to play" lists the keys.
 
 A puzzle has three acorns: for a win, for a win with nothing taken back, and for a win without the
-spyglass. They're kept in the browser, though a market's aren't, and nor is a half-played round.
+spyglass. They're kept in the browser, though a market's aren't.
 
 The spyglass is on to begin with, so the view that a puzzle opens with is free. It costs the third
 acorn if it's on at any time from when you first change the winch, the basket or the strength, or
@@ -32,6 +32,20 @@ begins a new attempt, which can earn every acorn. Hints and solutions cost nothi
 
 Each tab has its own spyglass switch. A page that's opened or reloaded starts with the last choice
 that was made in any tab.
+
+### Coming back to a round
+
+From its first push, each puzzle's and each market's round is kept in the browser. A reload, a link,
+Back or a later visit reopens it as it was left, and it plays on to the same acorns.
+
+- A basket that was rolling goes on from where it was, and can only win once it has stopped.
+- A round that can still earn "Judged by eye" reopens with that tab's spyglass off. It stays off
+  until you switch it, but that isn't a choice for other pages to start with.
+- A won round isn't kept, and a lost one is. "Start over" and `r` drop that one round, unasked.
+- Two tabs on one puzzle play on separately, and the round that you changed last is kept. A basket
+  that rolls on, or even wins, isn't a change, so it leaves another tab's later round alone.
+- A kept round that can't be read, or couldn't have been played, opens afresh. If the browser can't
+  save a change, the game plays on, and that round next opens afresh.
 
 ## The rules
 
@@ -63,8 +77,8 @@ These hold for calls that don't overflow. That would take weights far beyond the
   noted, and the third just if no look through the spyglass was. A take-back is always noted, and an
   attempt never forgets either. Noting a look is only tested.
 - **An award never removes or swaps a saved acorn,** and adds just those that were earned, under the
-  one number that it's given. Nothing on the page writes to storage but an award and the two
-  settings. That the page gives it the right number and round, and that the browser keeps the
+  one number that it's given. Nothing on the page writes to storage but an award, the settings and
+  the kept rounds, whose keys all begin "treetop-zip.round.". That the page gives it the right number and round, and that the browser keeps the
   result, is only tested. If what's saved can't be read, the next award starts afresh.
 
 The proofs take the formulas for the sag and the energy as they're written, and the tables of reach
@@ -74,6 +88,8 @@ and weight too. No claim covers what the page draws.
 
 - A market's solution is played each time that one is made, and the market is only shown if that
   wins. Nothing proves that the search ends, but a test makes all 999.
+- A kept round is played over again from its pushes, and only reopens if that leads to just what was
+  kept. So it never reopens already won, or let off a take-back or a look that was kept with it.
 - Where the prover can't show that a level's orders name baskets that it has, that's checked as the
   level is made.
 
@@ -87,6 +103,8 @@ and weight too. No claim covers what the page draws.
   are saved under.
 - **That a market's number always gives the same village,** since people share them. A test holds
   all 999 to a digest, and another opens one on the page. Each market's hint and spacing are tested.
+- **That a reopened round is the very one that was left,** on generated games of every puzzle and
+  two markets, and that nothing done in one tab changes the round in another.
 - What the page shows and does: the drawing, the words, the spyglass, dragging, the keys, taking
   back, starting over and saving. Generated games of puzzle 2 are compared with a plain model, and
   the drawn baskets are measured in Chromium, once they've stopped swinging.

@@ -5,6 +5,7 @@ import ./keys
 import ./picture/scene { Scene }
 import ./prize { Prize }
 import ./progress
+import ./rounds
 import ./route { Trail }
 import ./settings
 import ./sling { Sling }
@@ -14,8 +15,8 @@ import ./words
 
 with Speaker = WebAudio {}
 
-// Only an award and the two settings write to storage, so nothing else can erase an acorn.
-claim never uses Storage.set except [progress.award, settings.set_spyglass, settings.set_sound]
+// Only an award, a kept round and the settings write to storage, so nothing else can erase an acorn.
+claim never uses Storage.set except [progress.award, rounds.write, settings.set_spyglass, settings.set_sound]
 
 view Page() {
   <div class="page" on.keydown={keys.press(event)} on.keydown.escape={sling.cancel()}>

@@ -1,5 +1,6 @@
 // The state of the game that's being played.
 import ./progress
+import ./rounds
 import ./route
 import ./rules/acorns
 import ./rules/attempt { Attempt }
@@ -11,9 +12,11 @@ import ./sound
 // Baskets run a little faster than they really would, so that nobody has to wait long.
 const playback_rate = 1.3
 
+// This is where the attempt belongs, which is still needed once the address has moved on.
+var stop = route.stop
 var attempt = Attempt(route.puzzle.level)
 
-// This counts new starts, whether of the same puzzle or of another.
+// This counts the times that another attempt has taken over, whether new or reopened.
 pub var attempts = 0
 
 pub live round = @attempt.round
@@ -32,6 +35,7 @@ pub live forecast = if settings.has_spyglass and @chosen is some(basket) {
 }
 
 pub fn start_over() {
+  rounds.drop(@stop)
   @attempts += 1
   @attempt = Attempt(route.puzzle.level)
 }
@@ -39,7 +43,26 @@ pub fn start_over() {
 task follow_route {
   restart on route.stop
 
-  start_over()
+  rounds.note_trip(@stop, @attempt)
+  @stop = route.stop
+  @attempts += 1
+  reopened = rounds.reopen(@stop, route.puzzle.level)
+  if reopened is some(kept) and not kept.effort.has_peeked { settings.put_spyglass_away() }
+  @attempt = reopened else Attempt(route.puzzle.level)
+}
+
+task keep_each_change {
+  restart on @attempt.choices()
+
+  rounds.keep(@stop, @attempt)
+}
+
+// A phone may close a hidden tab without telling it.
+task note_trip_on_leaving {
+  loop {
+    await Window.wait_for(["pagehide", "visibilitychange"])
+    rounds.note_trip(@stop, @attempt)
+  }
 }
 
 pub fn choose(basket: Size) { @attempt.choose(basket) }
@@ -79,9 +102,12 @@ task roll {
 
 fn end_trip() {
   sound.clamp()
-  if not @round.is_won() { return }
-  sound.cheer()
-  if route.stop is :village(number) { progress.award(number, @round, @attempt.effort) }
+  if @round.is_won() {
+    sound.cheer()
+    if @stop is :village(number) { progress.award(number, @round, @attempt.effort) }
+  }
+
+  rounds.note_trip(@stop, @attempt)
 }
 
 task notice_spyglass {

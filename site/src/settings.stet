@@ -13,4 +13,7 @@ pub fn set_spyglass(is_on: Bool) {
   @spyglass.set(is_on)
 }
 
+// This isn't the player's choice, so it isn't saved.
+pub fn put_spyglass_away() { @has_spyglass = false }
+
 pub fn set_sound(is_on: Bool) { @sound.set(is_on) }
