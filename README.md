@@ -111,7 +111,7 @@ and weight too. No claim covers what the page draws.
 - That the advice at a blocked station works, that a tap sends nothing on a small screen, that the
   control with the focus is in sight, and that no note starts while the sound is off.
 
-Nothing checks how the notes sound, or that a drag with another mouse button is ignored. Most hints
+Nothing checks how the notes sound, that none is played before the first click or key, or that a drag with another mouse button is ignored. Most hints
 are tested against their puzzle's solution, but a change to a hint's words wouldn't be noticed.
 
 ## Where the brief was silent

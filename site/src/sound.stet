@@ -29,11 +29,17 @@ fn note(pitch: F64, seconds: F64, slide_to: F64? = none, delay: F64 = 0.0) {
 // A browser allows sound only after a click or a key press, so this is made for the first note.
 var audio: AudioContext? = none
 
+// A reopened trip can end before any click. Its notes would be held back, and come out too late.
+fn is_sound_allowed() -> Bool {
+  window.supports("AudioContext")
+    and (not window.supports("UserActivation") or window.navigator.user_activation.has_been_active)
+}
+
 pub data WebAudio {}
 
 pub WebAudio is Speaker {
   fn play(self, pitch: F64, seconds: F64, slide_to: F64, delay: F64) {
-    if sound.audio is none and window.supports("AudioContext") { sound.audio = AudioContext() }
+    if sound.audio is none and is_sound_allowed() { sound.audio = AudioContext() }
     context = sound.audio else return
     start = context.current_time + delay
     tone = OscillatorNode(context, frequency: pitch, type: :triangle)

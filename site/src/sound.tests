@@ -1,5 +1,5 @@
 import test_tabs { open_tab }
-import ./helpers { settle }
+import ./helpers { launch, settle }
 
 type Silent {}
 
@@ -18,4 +18,13 @@ test "a win has its sounds, unless they're turned off" with test_tabs, Speaker =
   settle(tab)
   expect tab.is_visible("All delivered!")
   expect Speaker.play.calls.size == notes
+}
+
+test "a reopened trip that ends before any click still wins, with the sound on" with test_tabs {
+  left = open_tab("/")
+  launch(left, notch: 16, strength: 66)
+  left.close()
+  tab = open_tab("/")
+  settle(tab)
+  expect tab.is_visible("All delivered!") and tab.is_visible("Turn sound off")
 }
