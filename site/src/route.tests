@@ -1,5 +1,5 @@
 import test_tabs { BrowserTab, css, open_tab }
-import ./helpers { news, orders, places, take_turn }
+import ./helpers { news, open_quietly, orders, places, saved_acorns, take_turn }
 import ./rules/puzzle { Puzzle }
 import ./words
 
@@ -81,4 +81,19 @@ test "a puzzle that Back leads to looks as it does in a new tab, whatever was do
 
   tab.back()
   expect tab.screen() == open_tab(address).screen()
+}
+
+fn market_acorns(tab: BrowserTab) -> Size { tab.count(css("nav .market .earned")) }
+
+test "a market's acorns outlast a reload, and show on its link while it's open" {
+  tab = open_quietly("/?market=3")
+  for (basket, strength) in [("apples", 84), ("bread", 58), ("carrots", 41), ("melon", 22)] {
+    take_turn(tab, basket, notch: 11, strength)
+  }
+
+  tab.reload()
+  expect market_acorns(tab) == 2 and saved_acorns(tab, 3) == 0
+  expect tab.attribute("Market", "aria-description") == "2 of 3 acorns"
+  tab.visit(each("/?market=4", "/?puzzle=3"))
+  expect tab.count(css("nav .earned")) == 0
 }
