@@ -1,5 +1,5 @@
 import test_tabs { BrowserTab, css, open_tab }
-import ./helpers { news, open_quietly, orders, places, saved_acorns, take_turn }
+import ./helpers { awards, news, open_quietly, orders, places, saved_acorns, take_turn }
 import ./rules/puzzle { Puzzle }
 import ./words
 
@@ -15,8 +15,6 @@ test "a market's address gives a friend the same village" {
 }
 
 fn solve(tab: BrowserTab, made: Puzzle) {
-  tab.set_frame_rate(20)
-  tab.click("Turn sound off")  // Sound would move the test to a real browser, which is slower.
   for move in made.solution {
     name = made.level.contents(move.basket).first().map(words.order_name) else "Sandbag"
     take_turn(tab, name, move.tension, move.push)
@@ -26,16 +24,16 @@ fn solve(tab: BrowserTab, made: Puzzle) {
 // Market 3 shares its number with a puzzle.
 test "a market can be won, takes no puzzle's acorns, and leads to the next, or round to the first" {
   (number, next) = each((3, 4), (999, 1))
-  tab = open_tab("/?market={number}")
+  tab = open_quietly("/?market={number}")
   solve(tab, market.generate(number))
   expect news(tab) == "Everybody can reach their shopping!"
-  expect tab.count(css("nav .earned")) == 0
+  expect tab.count(css("nav .earned")) == 2 and market_acorns(tab) == 2
   tab.click("Another market")
   expect tab.texts(css("h2")) == ["Market no. {next}"]
 }
 
 test "the last puzzle is marked on the trail, with its acorns, and leads on to the market" {
-  tab = open_tab("/?puzzle=10")
+  tab = open_quietly("/?puzzle=10")
   expect tab.texts(css("nav [aria-current=page]")) == ["10"]
   expect tab.attribute("10. Harvest feast", "aria-description") == "0 of 3 acorns"
   solve(tab, puzzles[9])
@@ -96,4 +94,37 @@ test "a market's acorns outlast a reload, and show on its link while it's open" 
   expect tab.attribute("Market", "aria-description") == "2 of 3 acorns"
   tab.visit(each("/?market=4", "/?puzzle=3"))
   expect tab.count(css("nav .earned")) == 0
+}
+
+fn acorns_at(address: Str) -> Size {
+  open_quietly(address).count(css("nav [aria-current=page] .earned"))
+}
+
+// The first win has nothing taken back, and the second is by eye, so each has an acorn of its own.
+test "every acorn that a win shows is kept, under its own puzzle or market and no other" {
+  set_time_limit(120s)
+  venues: List<(Text, Puzzle)> = [
+    ("/?puzzle=4", puzzles[3]),
+    ("/?market=4", market.generate(4)),
+    ("/?market=5", market.generate(5)),
+  ]
+
+  var shown = List.filled(venues.size, Set<Text>())
+  tabs = [open_quietly("/"), open_quietly("/")]
+  tabs[0].store(:local, "treetop-zip.progress", `{"by_puzzle":[[5,{"by_eye":true}]]}`)
+  for turn, tab in tabs {
+    place = each(0..venues.size)
+    tab.visit(venues[place].0)
+    if turn == 1 {
+      tab.click("Spyglass")
+      for key in ["p", "z"] { tab.press(key) }
+    }
+
+    solve(tab, venues[place].1)
+    expect awards(tab).size == 2
+    for acorn in awards(tab) { shown[place].add(acorn) }
+  }
+
+  expect venues.map(((address, _)) => acorns_at(address)) == shown.map(acorns => acorns.size)
+  expect acorns_at("/?puzzle=5") == 1
 }
