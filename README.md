@@ -22,8 +22,9 @@ You win if, after the last basket has settled, each basket's tag is in the ring 
 The spyglass outlines where the next push will end. You can take baskets back, and each puzzle has
 a hint and a solution. "How to play" lists the keys.
 
-A puzzle has three acorns: for a win, for a win with nothing taken back, and for a win without the
-spyglass. They're kept in the browser, though a market's aren't.
+A puzzle or a market has three acorns: for a win, for a win with nothing taken back, and for a win
+without the spyglass. They're kept in the browser under its number, and add up over attempts. The
+"Market" link shows a market's while it's open.
 
 The spyglass is on to begin with, so the view that a puzzle opens with is free. It costs the third
 acorn if it's on at any time from when you first change the winch, the basket or the strength, or
@@ -78,7 +79,7 @@ These hold for calls that don't overflow. That would take weights far beyond the
   attempt never forgets either. Noting a look is only tested.
 - **An award never removes or swaps a saved acorn,** and adds just those that were earned, under the
   one number that it's given. Nothing on the page writes to storage but an award, the settings and
-  the kept rounds, whose keys all begin "treetop-zip.round.". That the page gives it the right number and round, and that the browser keeps the
+  the kept rounds, whose keys all begin "treetop-zip.round.". That the page gives it the right puzzle or market and round, and that the browser keeps the
   result, is only tested. If what's saved can't be read, the next award starts afresh.
 
 The proofs take the formulas for the sag and the energy as they're written, and the tables of reach

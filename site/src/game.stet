@@ -104,7 +104,7 @@ fn end_trip() {
   sound.clamp()
   if @round.is_won() {
     sound.cheer()
-    if @stop is :village(number) { progress.award(number, @round, @attempt.effort) }
+    progress.award(@stop, @round, @attempt.effort)
   }
 
   rounds.note_trip(@stop, @attempt)

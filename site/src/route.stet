@@ -39,7 +39,7 @@ pub fn onward() -> (Text, Href) {
 pub view Trail() {
   <nav aria-label="Puzzles">
     for number in 1..=puzzles.size {
-      earned = progress.acorns_for(number).count()
+      earned = progress.acorns_for(:village(number)).count()
       <a
         href="?puzzle={number}"
         aria-label="{number}. {puzzles[number - 1].title}"
@@ -47,17 +47,28 @@ pub view Trail() {
         aria-current={if @stop == :village(number) { "page" }}
       >
         "{number}"
-        <span class="acorns">
-          for i in 0..3 { <Acorn is_earned={i < earned}/> }
-        </span>
+        <Tally earned={earned}/>
       </a>
+    }
+    market_earned = if @stop is :market(_) {
+      some(progress.acorns_for(@stop).count())
+    } else {
+      none
     }
     <a
       class="market"
       href="?market={@lucky_market}"
+      aria-description={if market_earned is some(earned) { "{earned} of 3 acorns" }}
       aria-current={if @stop is :market(_) { "page" }}
     >
       "Market"
+      if market_earned is some(earned) { <Tally earned={earned}/> }
     </a>
   </nav>
+}
+
+view Tally(earned: Size) {
+  <span class="acorns">
+    for i in 0..3 { <Acorn is_earned={i < earned}/> }
+  </span>
 }

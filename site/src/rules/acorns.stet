@@ -44,7 +44,7 @@ pub fn Acorns.merged(self, other: Acorns) -> Acorns {
   }
 }
 
-// Adds what an attempt has earned to the acorns that are saved under each puzzle's number.
+// Adds what an attempt has earned to the acorns that are saved by puzzle's or market's number.
 pub fn award(edit saved: Map<Int, Acorns>, number: Int, round: Round, effort: Effort) {
   claim every kind: Kind {
     holds(saved, number, kind)
