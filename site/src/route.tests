@@ -1,5 +1,5 @@
 import test_tabs { BrowserTab, css, open_tab }
-import ./helpers { awards, news, open_quietly, orders, places, saved_acorns, take_turn }
+import ./helpers { awards, news, open_quietly, orders, places, saved_acorns, spots, take_turn }
 import ./rules/puzzle { Puzzle }
 import ./words
 
@@ -127,4 +127,33 @@ test "every acorn that a win shows is kept, under its own puzzle or market and n
 
   expect venues.map(((address, _)) => acorns_at(address)) == shown.map(acorns => acorns.size)
   expect acorns_at("/?puzzle=5") == 1
+}
+
+test "\"Market\" stays in a market, and leads back to it from a puzzle" {
+  set_time_limit(120s)
+  tab = open_quietly("/?market=3")
+  expect tab.is_visible("Another market")
+  take_turn(tab, "apples", notch: 11, strength: 84)
+  tab.click("Market")
+  expect tab.texts(css("h2")) == ["Market no. 3"] and spots(tab) == [3300]
+  tab.click("1. First delivery")
+  tab.reload()
+  tab.click("Market")
+  expect tab.texts(css("h2")) == ["Market no. 3"] and spots(tab) == [3300]
+  for (basket, strength) in [("bread", 58), ("carrots", 41), ("melon", 22)] {
+    take_turn(tab, basket, notch: 11, strength)
+  }
+
+  expect tab.is_focused("Another market")
+  tab.reload()
+  expect market_acorns(tab) == 2 and saved_acorns(tab, 3) == 0
+  tab.click("Another market")
+  expect tab.texts(css("h2")) == ["Market no. 4"] and market_acorns(tab) == 0
+}
+
+test "\"Market\" doesn't throw anyone out of market 17" {
+  tab = open_quietly("/?market=17")
+  tab.click("Push")
+  tab.click("Market")
+  expect tab.texts(css("h2")) == ["Market no. 17"] and spots(tab).size == 1
 }
