@@ -157,3 +157,43 @@ test "\"Market\" doesn't throw anyone out of market 17" {
   tab.click("Market")
   expect tab.texts(css("h2")) == ["Market no. 17"] and spots(tab).size == 1
 }
+
+type Way = to_puzzle | to_market_17 | market_link | another_market | reload
+
+// Two tabs take turns, so one may be in a market that isn't the last to have been opened.
+test "however two tabs get about, \"Market\" leads to the open market, or else the last opened" {
+  set_time_limit(120s)
+  tabs = [open_quietly("/?market=5"), open_quietly("/?puzzle=2")]
+  var markets: List<Int?> = [5, none], last_opened = 5
+  first_way = Way.all[each(0..Way.all.size)]
+  for turn, way in Way.all.flat_map(next => [first_way, next, next]) {
+    (tab, was_in) = (tabs[turn % 2], markets[turn % 2])
+    var now_in = was_in
+    match way {
+      :to_puzzle => {
+        tab.click("2. No overtaking")
+        now_in = none
+      }
+      :to_market_17 => {
+        tab.visit("/?market=17")
+        now_in = 17
+      }
+      :market_link => {
+        tab.click("Market")
+        now_in = was_in else last_opened
+      }
+      :another_market => if was_in is some(number) {
+        tab.click("Another market")
+        now_in = number + 1
+      }
+      :reload => tab.reload()
+    }
+
+    markets[turn % 2] = now_in
+    if now_in != was_in or way is :reload | :to_market_17 { last_opened = now_in else last_opened }
+    for i, shown in tabs {
+      expect shown.attribute("Market", "href") == "?market={markets[i] else last_opened}"
+      expect shown.is_visible("Another market") == (markets[i] is not none)
+    }
+  }
+}
