@@ -34,6 +34,10 @@ begins a new attempt, which can earn every acorn. Hints and solutions cost nothi
 Each tab has its own spyglass switch. A page that's opened or reloaded starts with the last choice
 that was made in any tab.
 
+From a market, "Market" stays there. From a puzzle it leads to the market that was last opened in this
+browser, or else to a random one, and so does "On to the market" after puzzle 10. "Another market"
+leads to the next by number, at any time.
+
 ### Coming back to a round
 
 From its first push, each puzzle's and each market's round is kept in the browser. A reload, a link,
@@ -78,8 +82,8 @@ These hold for calls that don't overflow. That would take weights far beyond the
   noted, and the third just if no look through the spyglass was. A take-back is always noted, and an
   attempt never forgets either. Noting a look is only tested.
 - **An award never removes or swaps a saved acorn,** and adds just those that were earned, under the
-  one number that it's given. Nothing on the page writes to storage but an award, the settings and
-  the kept rounds, whose keys all begin "treetop-zip.round.". That the page gives it the right puzzle or market and round, and that the browser keeps the
+  one number that it's given. Nothing on the page writes to storage but an award, the settings, the
+  last market and the kept rounds, whose keys all begin "treetop-zip.round.". That the page gives it the right puzzle or market and round, and that the browser keeps the
   result, is only tested. If what's saved can't be read, the next award starts afresh.
 
 The proofs take the formulas for the sag and the energy as they're written, and the tables of reach

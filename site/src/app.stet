@@ -6,7 +6,7 @@ import ./picture/scene { Scene }
 import ./prize { Prize }
 import ./progress
 import ./rounds
-import ./route { Trail }
+import ./route { AnotherMarket, Trail }
 import ./settings
 import ./sling { Sling }
 import ./sound { SoundButton, Speaker, WebAudio }
@@ -15,8 +15,8 @@ import ./words
 
 with Speaker = WebAudio {}
 
-// Only an award, a kept round and the settings write to storage, so nothing else can erase an acorn.
-claim never uses Storage.set except [progress.award, rounds.write, settings.set_spyglass, settings.set_sound]
+// Only these write to storage, so nothing else can erase an acorn.
+claim never uses Storage.set except [progress.award, rounds.write, route.note_market, settings.set_spyglass, settings.set_sound]
 
 view Page() {
   <div class="page" on.keydown={keys.press(event)} on.keydown.escape={sling.cancel()}>
@@ -48,6 +48,7 @@ view Page() {
         <Baskets/>
         if game.round.is_won() { <Prize/> } else { <Pusher/> }
         <Retries/>
+        if not game.round.is_won() { <AnotherMarket/> }
         <Spyglass/>
       </div>
     </main>

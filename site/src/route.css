@@ -1,6 +1,6 @@
 nav { display: flex; flex-wrap: wrap; gap: 0.25rem }
 
-a {
+nav a {
   display: grid;
   place-content: center;
   justify-items: center;
@@ -16,13 +16,13 @@ a {
 }
 
 .acorns { --acorn-width: 0.55rem; display: flex; gap: 1px }
-.market { padding: 0 0.6rem }
-a:hover { border-color: var(--primary) }
-a[aria-current] { border-color: var(--primary); background: var(--primary); color: var(--primary-foreground) }
+nav .market { padding: 0 0.6rem }
+nav a:hover { border-color: var(--primary) }
+nav a[aria-current] { border-color: var(--primary); background: var(--primary); color: var(--primary-foreground) }
 
 @media (max-width: 50rem) {
   nav { order: 1; flex-wrap: nowrap; width: 100%; gap: 0.15rem }
-  a { flex: 1; min-width: 0; border-radius: 0.5rem }
-  .market { flex: none; padding: 0 0.3rem; font-size: 0.8rem }
+  nav a { flex: 1; min-width: 0; border-radius: 0.5rem }
+  nav .market { flex: none; padding: 0 0.3rem; font-size: 0.8rem }
   .acorns { --acorn-width: 0.42rem; gap: 0 }
 }

@@ -1,5 +1,6 @@
 // Which puzzle is open. That's kept in the address, so Back, a reload and a shared link all work.
 import router
+import storage
 import ./picture/acorn { Acorn }
 import ./progress
 import ./rules/market
@@ -9,10 +10,24 @@ pub type Number = Int where 1 <= it <= puzzles.size
 
 pub type Stop = village(Number) | market(market.Number)
 
-// The link to the market leads to a different one on each visit.
+// This stands in for the last market until one has been opened in this browser.
 var lucky_market = 1 + Random.below(market.count)
 
+// The player hasn't asked for this to be saved, so they aren't told if it can't be.
+live last_market =
+  storage.slot<market.Number>("treetop-zip.last-market", @lucky_market, shows_notice: false)
+
 pub live stop = asked_for()
+
+live my_market = if @stop is :market(number) { number } else { @last_market.value }
+
+task follow_markets {
+  restart on @stop
+
+  if @stop is :market(number) { note_market(number) }
+}
+
+pub fn note_market(number: market.Number) { @last_market.set(number) }
 
 pub live puzzle = match @stop {
   :village(number) => puzzles[number - 1]
@@ -27,11 +42,11 @@ fn asked_for() -> Stop {
 // Nothing is numbered 0, so that stands for a number that's missing or can't be read.
 fn number_in_address(name: Str) -> Int { router.query(name)?.to_int() else 0 }
 
-// Returns the label and the address of the link to follow after a win.
+// Returns the label and the address of the link to follow after a win, or at any time in a market.
 pub fn onward() -> (Text, Href) {
   match @stop {
     :village(number) if number < puzzles.size => ("Next puzzle", "?puzzle={number + 1}")
-    :village(_) => ("On to the market", "?market={@lucky_market}")
+    :village(_) => ("On to the market", "?market={@my_market}")
     :market(number) => ("Another market", "?market={number % market.count + 1}")
   }
 }
@@ -57,7 +72,7 @@ pub view Trail() {
     }
     <a
       class="market"
-      href="?market={@lucky_market}"
+      href="?market={@my_market}"
       aria-description={if market_earned is some(earned) { "{earned} of 3 acorns" }}
       aria-current={if @stop is :market(_) { "page" }}
     >
@@ -71,4 +86,11 @@ view Tally(earned: Size) {
   <span class="acorns">
     for i in 0..3 { <Acorn is_earned={i < earned}/> }
   </span>
+}
+
+pub view AnotherMarket() {
+  if @stop is :market(_) {
+    (label, address) = onward()
+    <a class="button" href={address}>{label}</a>
+  }
 }
