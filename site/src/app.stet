@@ -16,7 +16,13 @@ import ./words
 with Speaker = WebAudio {}
 
 // Only these write to storage, so nothing else can erase an acorn.
-claim never uses Storage.set except [progress.award, rounds.write, route.note_market, settings.set_spyglass, settings.set_sound]
+claim never uses Storage.set except [
+  progress.award,
+  rounds.write,
+  route.note_market,
+  settings.set_spyglass,
+  settings.set_sound,
+]
 
 view Page() {
   <div class="page" on.keydown={keys.press(event)} on.keydown.escape={sling.cancel()}>

@@ -1,4 +1,4 @@
-import test_tabs { BrowserTab, css, open_tab, wait }
+import test_tabs { BoundingBox, BrowserTab, becomes_true, css, open_tab, wait }
 import ./helpers { launch, news, orders, places, settle, take_turn }
 
 with test_tabs
@@ -162,4 +162,33 @@ test "nothing that someone does at random breaks the page" {
   set_time_limit(120s)
   tab = open_tab("/?puzzle={each(1, 4, 10)}")
   tab.run_random_steps(60)
+}
+
+// The pixel to spare is for rounding.
+fn fits(box: BoundingBox, window: (Int, Int)) -> Bool {
+  box.x >= -1.0
+    and box.x + box.width <= F64(window.0) + 1.0
+    and box.y >= -1.0
+    and box.y + box.height <= F64(window.1) + 1.0
+}
+
+fn expect_picture_beside(tab: BrowserTab, control: BoundingBox, window: (Int, Int)) {
+  needed = tab.bounding_boxes(css("polyline.cable, .ring, .news"))
+  expect needed.size == 7 and needed.all(box => fits(box, window))
+  expect not control.overlaps(tab.bounding_box(css(".stage")))
+}
+
+test "on a phone on its side, the cable stays in sight while you scroll to Push and the spyglass" {
+  window = (844, 390)
+  tab = open_tab("/?puzzle=10")
+  tab.resize(window.0, window.1)
+  for control in ["Push", "Spyglass"] {
+    while not fits(tab.bounding_box(control), window) {
+      before = tab.bounding_box(control)
+      tab.scroll_by(css(".sling"), 0.0, 100.0)
+      expect becomes_true(2s, () => tab.bounding_box(control) != before)
+    }
+
+    expect_picture_beside(tab, tab.bounding_box(control), window)
+  }
 }
