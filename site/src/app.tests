@@ -192,3 +192,41 @@ test "on a phone on its side, the cable stays in sight while you scroll to Push 
     expect_picture_beside(tab, tab.bounding_box(control), window)
   }
 }
+
+// Puzzle 10 has the longest panel, and the news that it opens with is the longest too.
+test "in a window of any shape, the picture is in sight whenever a control in the panel is" {
+  set_time_limit(120s)
+  window = each(
+    (844, 390),
+    (568, 320),
+    (667, 375),
+    (932, 430),
+    (1280, 400),
+    (800, 600),
+    (810, 580),
+    (1024, 580),
+    (1366, 650),
+    (390, 660),
+    (820, 1100),
+  )
+
+  tab = open_tab("/?puzzle=10")
+  tab.resize(window.0, window.1)
+  expect not tab.overflows_horizontally(css("html"))
+  selector = css(".panel :is(input, button)")
+  var reached = Set<Int>()
+  loop {
+    (controls, stage) = (tab.bounding_boxes(selector), tab.bounding_box(css(".stage")))
+    for i, control in controls {
+      if fits(control, window) and not control.overlaps(stage) {
+        expect_picture_beside(tab, control, window)
+        reached.add(i)
+      }
+    }
+
+    tab.scroll_by(css(".sling"), 0.0, 90.0)
+    if not becomes_true(1s, () => tab.bounding_boxes(selector) != controls) { break }
+  }
+
+  expect reached.size == 11
+}
