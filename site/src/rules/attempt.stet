@@ -75,7 +75,7 @@ pub fn Attempt.can_take_back(self) -> Bool { not @moves.is_empty() }
 pub fn Attempt.take_back(edit self) {
   move = @moves.pop() else return
   @last_try = if @round.is_rolling() { none } else { some(move) }
-  @round = play(@round.level, @moves) else panic("these pushes have been made")
+  @round = play(copy @round.level, @moves) else panic("these pushes have been made")
   @round.wind(move.tension)
   @chosen = move.basket
   @push = move.push
