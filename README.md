@@ -114,7 +114,8 @@ and weight too. No claim covers what the page draws.
   back, starting over and saving. Generated games of puzzle 2 are compared with a plain model, and
   the drawn baskets are measured in Chromium, once they've stopped swinging.
 - That the advice at a blocked station works, that a tap sends nothing on a small screen, that the
-  control with the focus is in sight, and that no note starts while the sound is off.
+  control with the focus is in sight, that the picture and the news stay in sight with every control
+  in the panel, and that no note starts while the sound is off.
 
 Nothing checks how the notes sound, that none is played before the first click or key, or that a drag with another mouse button is ignored. Most hints
 are tested against their puzzle's solution, but a change to a hint's words wouldn't be noticed.

@@ -19,7 +19,10 @@ main {
 h2 { margin: 0 auto 0 0; font-family: var(--font-heading); font-size: 1.35rem }
 .heading p { width: 100%; margin: 0; color: var(--muted-foreground); font-size: 1rem }
 
+/* The picture stays in sight while the controls scroll. */
 .stage {
+  position: sticky;
+  top: 0.5rem;
   grid-area: stage;
   overflow: hidden;
   border-radius: 1rem;
@@ -46,10 +49,27 @@ h2 { margin: 0 auto 0 0; font-family: var(--font-heading); font-size: 1.35rem }
   .news { min-height: 3.4em; padding: 0 0.5rem 0.3rem; font-size: 0.85rem }
 }
 
-/* On an upright phone, the picture stays in sight while the controls scroll under it. */
+/* On an upright phone, the controls scroll under the picture. */
 @media (max-width: 50rem) and (orientation: portrait) {
-  .stage { position: sticky; top: 0; z-index: 1 }
+  .stage { top: 0; z-index: 1 }
 
   /* This keeps a focused control clear of the picture and three lines of news. */
   :global(html) { scroll-padding-top: calc(100vw / 1.733 + 4.5rem) }
+}
+
+/* On a phone on its side, there's no room above the picture, so all the rest scrolls beside it. */
+@media (orientation: landscape) and ((max-width: 50rem) or (max-height: 36rem)) {
+  .page {
+    display: grid;
+    grid-template: "stage header" auto "stage title" auto "stage panel" 1fr / minmax(0, 1fr) min(20rem, 48vw);
+    gap: 0.4rem 0.5rem;
+    align-items: start;
+    max-width: calc((100dvh - 4.5rem) * 1.733 + 21.5rem);
+    padding: 0.5rem;
+  }
+
+  header { grid-area: header; gap: 0.25rem; padding: 0 }
+  h1 { font-size: 1.1rem }
+  main { display: contents }
+  .news { min-height: 3.4em; padding: 0 0.5rem 0.3rem; font-size: 0.85rem }
 }

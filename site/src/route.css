@@ -20,7 +20,7 @@ nav .market { padding: 0 0.6rem }
 nav a:hover { border-color: var(--primary) }
 nav a[aria-current] { border-color: var(--primary); background: var(--primary); color: var(--primary-foreground) }
 
-@media (max-width: 50rem) {
+@media (max-width: 50rem) or ((orientation: landscape) and (max-height: 36rem)) {
   nav { order: 1; flex-wrap: nowrap; width: 100%; gap: 0.15rem }
   nav a { flex: 1; min-width: 0; border-radius: 0.5rem }
   nav .market { flex: none; padding: 0 0.3rem; font-size: 0.8rem }
