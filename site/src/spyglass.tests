@@ -1,5 +1,5 @@
 import test_tabs { css, open_tab, wait }
-import ./helpers { places, settle, take_turn }
+import ./helpers { open_quietly, orders, places, settle, take_turn }
 
 with test_tabs
 
@@ -62,4 +62,16 @@ test "the forecast for a sandbag that goes first says so" {
   tab = open_tab("/?puzzle=6")
   tab.click(css(".choice", showing: "Sandbag"))
   expect tab.texts(css(".forecast")) == ["After this push: only the sandbag on the line."]
+}
+
+test "a ring that only an outline has reached holds no real tag" {
+  tab = open_quietly("/?puzzle=10")
+  take_turn(tab, "bread", notch: 13, strength: 79)
+  take_turn(tab, "melon", notch: 14, strength: 77)
+  take_turn(tab, "berries", notch: 4, strength: 34)
+  tab.type("Tighten the line", "8")
+  expect orders(tab)[1] == "Hazel's melon too high"
+  expect tab.count(css(".ring.of-squirrel.promised")) == 1
+  expect tab.count(css(".sling .tag.of-squirrel")) == 1
+  expect tab.count(css(".outline .of-squirrel")) == 1
 }
