@@ -1,5 +1,7 @@
 import test_tabs { css, open_tab, wait }
 import ./helpers { open_quietly, orders, places, settle, take_turn }
+import ./rules/level
+import ./rules/village
 
 with test_tabs
 
@@ -74,4 +76,30 @@ test "a ring that only an outline has reached holds no real tag" {
   expect tab.count(css(".ring.of-squirrel.promised")) == 1
   expect tab.count(css(".sling .tag.of-squirrel")) == 1
   expect tab.count(css(".outline .of-squirrel")) == 1
+}
+
+// Between them, these puzzles have every villager, a shared basket and a sandbag.
+test "an outline says whose it is, and is drawn with no part of a real basket" {
+  set_time_limit(120s)
+  (number, is_by_eye) = (each(4, 10), each(false, true))
+  made = village.puzzles[number - 1]
+  tab = open_quietly("/?puzzle={number}")
+  for move in made.solution {
+    name = made.level.contents(move.basket).first().map(words.order_name) else "Sandbag"
+    take_turn(tab, name, move.tension, move.push)
+  }
+
+  if is_by_eye { tab.click("Spyglass") }
+  tab.click("Take back")
+  for i, move in made.solution {
+    outline = ":nth-child({i + 1} of .outline)"
+    owners = made.level.contents(move.basket).map(order => order.platform.villager)
+    for villager in level.Villager.all {
+      expect tab.count(css("{outline} .of-{villager.name}")) == owners.count(it => it == villager)
+    }
+  }
+
+  for part in [".tag", ".tag-rim", ".wicker", ".pulley", "circle"] {
+    expect tab.count(css(".rider {part}")) > 0 and tab.count(css(".outline {part}")) == 0
+  }
 }
