@@ -19,8 +19,9 @@ in Chromium.
 3. **Give it a push,** with the button, or by dragging left on the picture and letting go.
 
 You win if, after the last basket has settled, each basket's tag is in the ring of the same color.
-The spyglass outlines where the next push will end. You can take baskets back, and each puzzle has
-a hint and a solution. "How to play" lists the keys.
+The spyglass outlines where the next push will end, with a cross in its owner's color in place of
+each tag. You can take baskets back, and each puzzle has a hint and a solution. "How to play" lists
+the keys.
 
 A puzzle or a market has three acorns: for a win, for a win with nothing taken back, and for a win
 without the spyglass. They're kept in the browser under its number, and add up over attempts. The

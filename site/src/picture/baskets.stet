@@ -6,6 +6,8 @@ const tub = "M-19 24h38l-4 20q-1 3 -4 3h-22q-3 0 -4 -3Z"
 const sack = "M-7 11h14l-3 7q16 10 16 21q0 8 -9 8h-22q-9 0 -9 -8q0 -11 16 -21Z"
 const whole_tag = "M0 -6a6 6 0 0 1 0 12a6 6 0 0 1 0 -12"
 const right_half = "M0 -6a6 6 0 0 1 0 12"
+const whole_cross = "M-8 0h16M0 -8v16"
+const upright = "M0 -8v16"
 
 pub view Basket(level: Level, basket: Size) {
   live contents = level.contents(basket)
@@ -32,8 +34,21 @@ pub view Outline(level: Level, basket: Size) {
     <path class="faint" d="M0 0v11{sack}"/>
   } else {
     <path class="faint" d="M-19 24L0 0L19 24{tub}"/>
-    <Tag contents={@contents}/>
+    <Crosshair contents={@contents}/>
   }
+}
+
+// This marks where the middle of a tag would be. It's a cross, so that it's never taken for one.
+view Crosshair(contents: [Order]) {
+  <g transform="translate(0 {frame.tag_drop})">
+    <path class="crosshair-rim" d={whole_cross}/>
+    for i, order in contents key i {
+      <path
+        class="crosshair of-{order.platform.villager.name}"
+        d={if i == 0 { whole_cross } else { upright }}
+      />
+    }
+  </g>
 }
 
 // A shared basket has a tag in two colors, so that it still has just one middle.
