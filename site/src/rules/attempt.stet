@@ -23,14 +23,13 @@ pub type Attempt {
   pub readonly effort: Effort = Effort { has_taken_back: false, has_peeked: false },
 }
   claim @moves.size == @round.riders.size
-  // No basket leaves the cable without that being noted, and nothing that's noted is forgotten.
+  // A take-back is noted just when a basket leaves the cable, and nothing that's noted is
+  // forgotten.
   claim every method {
-    if @round.riders.size < old @round.riders.size { @effort.has_taken_back }
+    @effort.has_taken_back
+      == (old @effort.has_taken_back or @round.riders.size < old @round.riders.size)
   }
-  claim every method {
-    (@effort.has_taken_back or not old @effort.has_taken_back)
-      and (@effort.has_peeked or not old @effort.has_peeked)
-  }
+  claim every method { @effort.has_peeked or not old @effort.has_peeked }
 
 pub fn Attempt.new(level: Level) -> Attempt {
   claim not result.effort.has_taken_back and not result.effort.has_peeked
