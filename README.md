@@ -35,9 +35,9 @@ begins a new attempt, which can earn every acorn. Hints and solutions cost nothi
 Each tab has its own spyglass switch. A page that's opened or reloaded starts with the last choice
 that was made in any tab.
 
-From a market, "Market" stays there. From a puzzle it leads to the market that was last opened in this
-browser, or else to a random one, and so does "On to the market" after puzzle 10. "Another market"
-leads to the next by number, at any time.
+From a market, "Market" stays there. From a puzzle it leads to the market that was last opened in
+this browser, or else to a random one, and so does "On to the market" after puzzle 10. "Another
+market" leads to the next by number, at any time.
 
 ### Coming back to a round
 
@@ -64,12 +64,12 @@ These hold for calls that don't overflow. That would take weights far beyond the
 - **A basket clamps on where it first stops:** at the first centimeter where it has no energy left,
   or else against the basket ahead or the bottom station. It never rolls backward, and never slides
   once it's clamped. This binds every method that changes a round, including any that's added later.
-  Taking back and starting over replace the whole round, and are only tested.
+  Taking back, reopening and starting over replace the whole round, and are only tested.
 - **The frame rate makes no difference.** However long each frame lasts, a trip ends, and ends where
   the forecast said. That the page keeps calling for frames is only tested.
-- **A delivery counts just when** every basket has been sent, none is rolling, and the order's basket
-  is within reach of its platform, on the cable as it hangs with all of them. A miss is named after
-  the direction in which it's furthest out.
+- **A delivery counts just when** every basket has been sent, none is rolling, and the order's
+  basket is within reach of its platform, on the cable as it hangs with all of them. A miss is named
+  after the direction in which it's furthest out.
 - **Each order is in exactly one basket,** and no basket is on the cable twice. That no puzzle or
   market lists the same shopping as two orders is only tested.
 - **Every basket weighs something:** its wicker, its sand and its own orders.
@@ -80,12 +80,13 @@ These hold for calls that don't overflow. That would take weights far beyond the
   never stops sooner, and tightening never lowers the cable.
 - **The winch is locked** while a basket rolls, and once the last has settled.
 - **No acorn is earned without a win.** A win earns the first, the second just if no take-back was
-  noted, and the third just if no look through the spyglass was. A take-back is always noted, and an
-  attempt never forgets either. Noting a look is only tested.
+  noted, and the third just if no look through the spyglass was. A take-back is noted just when a
+  basket leaves the cable, and an open attempt never forgets either. Noting a look is only tested.
 - **An award never removes or swaps a saved acorn,** and adds just those that were earned, under the
   one number that it's given. Nothing on the page writes to storage but an award, the settings, the
-  last market and the kept rounds, whose keys all begin "treetop-zip.round.". That the page gives it the right puzzle or market and round, and that the browser keeps the
-  result, is only tested. If what's saved can't be read, the next award starts afresh.
+  last market and the kept rounds, and a round's key always begins with "treetop-zip.round.". That
+  an award gets the right puzzle or market and round, and that the browser keeps the result, is only
+  tested. If what's saved can't be read, the next award starts afresh.
 
 The proofs take the formulas for the sag and the energy as they're written, and the tables of reach
 and weight too. No claim covers what the page draws.
@@ -118,8 +119,9 @@ and weight too. No claim covers what the page draws.
   control with the focus is in sight, that the picture and the news stay in sight with every control
   in the panel, and that no note starts while the sound is off.
 
-Nothing checks how the notes sound, that none is played before the first click or key, or that a drag with another mouse button is ignored. Most hints
-are tested against their puzzle's solution, but a change to a hint's words wouldn't be noticed.
+Nothing checks how the notes sound, that none is played before the first click or key, how an
+outline's cross looks, or that a drag with another mouse button is ignored. Most hints are tested
+against their puzzle's solution, but a change to a hint's words wouldn't be noticed.
 
 ## Where the brief was silent
 
@@ -127,15 +129,17 @@ are tested against their puzzle's solution, but a change to a hint's words would
 - Later baskets shift the earlier ones straight down, as on a taut cable. None moves sideways.
 - A basket that runs into another stops against it, and clamps on there.
 - Reach is a ring above the deck, and differs from one villager to the next.
-- Neighbors may share a basket. Some puzzles have a sandbag, which holds no order but has to be sent.
+- Neighbors may share a basket. Some puzzles have a sandbag, which holds no order but has to be
+  sent.
 - If a basket stops so near the station that the next has no room, you have to take it back, and
   perhaps those ahead of it too. The page says how many.
 
 ## The code
 
 site/src/rules/ has the rules, with no vars or views. Read cable, run, level, round and attempt, in
-that order. site/src/picture/ draws a round. In site/src/, game.stet holds the state, app.stet lays out
-the page, and the other files are its controls. Tests are beside what they test.
+that order. site/src/picture/ draws a round. In site/src/, game.stet holds the state, rounds.stet,
+progress.stet and settings.stet keep things in the browser, app.stet lays out the page, and the
+other files are its controls. Tests are beside what they test.
 
 It uses Stet's look, icons, dialog and shortcuts. These parts were left out:
 
