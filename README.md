@@ -2,7 +2,8 @@
 
 A puzzle game in a web page. A treetop village gets its groceries by cable. You push baskets along
 it so that they stop above the right platforms, and every basket that's left hanging changes the
-slope for the next. There are ten puzzles, and 999 made-up markets that you can share by address.
+slope for the next. There are fourteen puzzles, and 999 made-up markets that you can share by
+address. In the last four puzzles, you pack the baskets yourself.
 
 It's HTML and SVG, written in Stet. Stet's pages are experimental, and this one has only been tried
 in Chromium.
@@ -28,21 +29,40 @@ without the spyglass. They're kept in the browser under its number, and add up o
 "Market" link shows a market's while it's open.
 
 The spyglass is on to begin with, so the view that a puzzle opens with is free. It costs the third
-acorn if it's on at any time from when you first change the winch, the basket or the strength, or
-push, until the last basket settles. Switching it off again doesn't undo that, but "Start over"
-begins a new attempt, which can earn every acorn. Hints and solutions cost nothing.
+acorn if it's on at any time from when you first change the winch, the basket or the strength, move
+an item or push, until the last basket settles. Switching it off again doesn't undo that, but "Start
+over" begins a new attempt, which can earn every acorn. Hints and solutions cost nothing.
 
 Each tab has its own spyglass switch. A page that's opened or reloaded starts with the last choice
 that was made in any tab.
 
 From a market, "Market" stays there. From a puzzle it leads to the market that was last opened in
-this browser, or else to a random one, and so does "On to the market" after puzzle 10. "Another
+this browser, or else to a random one, and so does "On to the market" after puzzle 14. "Another
 market" leads to the next by number, at any time.
+
+An address with a puzzle or a market that doesn't exist opens puzzle 1, and the news says so until
+you next play. A blank number counts as none, and isn't remarked on.
+
+### Packing
+
+In puzzles 11 to 14 the baskets are numbered and start empty, and every order and sack starts on a
+shelf. The other puzzles and the markets come packed, and can't be repacked.
+
+- You move one item at a time, between the shelf and the waiting baskets, but not while one rolls.
+  Drag it, or click or tap it and then its new place, or use Space and the arrow keys.
+- A basket holds at most 10 kg, besides its own 1 kg, and a sack weighs 3 kg. A move that would
+  overfill one changes nothing and costs nothing, and the news says why.
+- While an order is on the shelf, nothing can be pushed, the spyglass shows no outline, and the news
+  names what's left to pack. Sand may stay behind. Every basket has to be sent, even an empty one.
+- "Take back" restores the whole packing as it was at that push, and "Start over" returns everything
+  to the shelf. Moving an item is no take-back.
+- With the spyglass off, the outline of your last try stays where it ended, however you repack.
 
 ### Coming back to a round
 
-From its first push, each puzzle's and each market's round is kept in the browser. A reload, a link,
-Back or a later visit reopens it as it was left, and it plays on to the same acorns.
+From its first push, or the first item moved, each puzzle's and each market's round is kept in the
+browser. A reload, a link, Back or a later visit reopens it as it was left, with its packing, and it
+plays on to the same acorns.
 
 - A basket that was rolling goes on from where it was, and can only win once it has stopped.
 - A round that can still earn "Judged by eye" reopens with that tab's spyglass off. It stays off
