@@ -5,7 +5,8 @@ import ./level { Level, Platform }
 pub fn describe(level: Level) -> List<Text> {
   orders = level.orders.map(order => {
     Platform { villager, at, depth, side } = order.platform
-    "{order.good.label} in {order.basket} to {villager.title} at {at}, {depth}, {side.name}"
+    place = if order.basket is some(basket) { "in {basket}" } else { "from the shelf" }
+    "{order.good.label} {place} to {villager.title} at {at}, {depth}, {side.name}"
   })
 
   orders + ["sand {level.baskets.map(basket => "{basket.sand}").join(" ")}"]

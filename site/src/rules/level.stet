@@ -2,6 +2,10 @@
 import ./cable { Kilos, Spot }
 
 const wicker_kilos = 1
+pub const sack_kilos = 3
+
+// A basket holds at most this many kilos, besides its own.
+pub const capacity = 10
 
 pub table Good | label: Str | kilos: Kilos {
   berries      | "berries"  | 1
@@ -28,31 +32,86 @@ pub table Villager | title: Str | reach: Int {
 pub type Side = left | right
 pub data Platform { villager: Villager, at: Spot, depth: Int, side: Side = :right }
 
-// An order names its basket, so there's no way to write one that's in two baskets or in none.
-pub data Order { good: Good, platform: Platform, basket: Size }
+// This is a basket's position in the level's list, or none for the shelf.
+pub type Place = Size?
 
-// A basket that no order names is a sandbag, which is only there for its weight.
+// An order or a sack names its place, so there's no way to write one that's in two or in none.
+pub data Order { good: Good, platform: Platform, basket: Place }
+pub data Sack { basket: Place }
+
+// The player can move these. Each is known by its position in the level's list.
+pub type Item = order(Size) | sack(Size)
+
+// A basket with sand of its own is a sandbag, which is only there for its weight.
 pub data Basket { sand: Kilos = 0 }
 
-pub data Level { baskets: List<Basket>, orders: List<Order> }
-  where orders.all(order => order.basket < baskets.size)
+pub data Level {
+  baskets: List<Basket>,
+  orders: List<Order>,
+  sacks: List<Sack> = [],
+  comes_packed: Bool = true,
+}
+  where orders.all(order => is_among(order.basket, baskets))
+    and sacks.all(sack => is_among(sack.basket, baskets))
 
-pub fn Level.contents(self, basket: Size) -> List<Order> {
+fn is_among(place: Place, baskets: [Basket]) -> Bool {
+  if place is some(basket) { basket < baskets.size } else { true }
+}
+
+pub fn Level.contents(self, basket: Place) -> List<Order> {
   claim every order in @orders { result.has(order) == (order.basket == basket) }
   claim every order in result { @orders.has(order) }
 
   @orders.filter(order => order.basket == basket)
 }
 
+pub fn Level.sacks_in(self, basket: Size) -> Size { @sacks.count(sack => sack.basket == basket) }
+
+// Returns the weight of what's in a basket.
+pub fn Level.load(self, basket: Size) -> Kilos {
+  goods = @contents(basket).sum(order => order.good.kilos)
+  @baskets[basket].sand + sack_kilos * @sacks_in(basket) + goods
+}
+
 pub fn Level.weight(self, basket: Size) -> Kilos {
-  // Even an empty basket weighs something, and an order adds to its own basket and to no other.
+  // Even an empty basket weighs something, and an item adds to its own basket and to no other.
   claim result > 0
   claim result
     == wicker_kilos
       + @baskets[basket].sand
+      + sack_kilos * @sacks.count(sack => sack.basket == basket)
       + @orders.filter(order => order.basket == basket).sum(order => order.good.kilos)
 
-  wicker_kilos + @baskets[basket].sand + @contents(basket).sum(order => order.good.kilos)
+  wicker_kilos + @load(basket)
+}
+
+// Sand may stay on the shelf.
+pub fn Level.is_packed(self) -> Bool { @orders.all(order => order.basket is not none) }
+
+pub fn Level.items(self) -> List<Item> {
+  List.filled_by(@orders.size, i => Item.order(i)) + List.filled_by(@sacks.size, i => Item.sack(i))
+}
+
+pub fn Level.place_of(self, item: Item) -> Place {
+  match item {
+    :order(i) => @orders[i].basket
+    :sack(i) => @sacks[i].basket
+  }
+}
+
+pub fn Level.kilos_of(self, item: Item) -> Kilos {
+  match item {
+    :order(i) => @orders[i].good.kilos
+    :sack(_) => sack_kilos
+  }
+}
+
+// This moves the item whatever the rules say. Round.move is what applies them.
+pub fn Level.put(edit self, item: Item, to: Place) {
+  match item {
+    :order(i) => @orders[i].basket = to
+    :sack(i) => @sacks[i].basket = to
+  }
 }
 
 pub fn Level.total_weight(self) -> Kilos {

@@ -1,6 +1,6 @@
 const fern = Platform { villager: :frog, at: 2000, depth: 600 }
 
-test "a basket weighs its wicker, its sand and its own orders" {
+test "a basket weighs its wicker, its sand and its own orders and sacks" {
   level = Level {
     baskets: [Basket {}, Basket { sand: 7 }, Basket {}],
     orders: [
@@ -11,6 +11,10 @@ test "a basket weighs its wicker, its sand and its own orders" {
   }
 
   expect [0, 1, 2].map(basket => level.weight(basket)) == [2, 8, 7]
+  sacks: List<Sack> = [Sack { basket: 0 }, Sack { basket: none }, Sack { basket: 0 }]
+  var repacked = Level { ..level, sacks }
+  repacked.put(:order(0), none)
+  expect [0, 1, 2].map(basket => repacked.weight(basket)) == [8, 8, 3]
 }
 
 test "reach is a ring, and its edge counts" {

@@ -1,6 +1,6 @@
 // One attempt at a level. Nothing outside this file can move a basket.
 import ./cable { Cable, Load, Spot, Tension, span }
-import ./level { Level, Order, Platform, Verdict }
+import ./level { Item, Level, Order, Place, Platform, Verdict, capacity }
 import ./run { Push, Run }
 
 // Two baskets touch when their pulleys are this far apart.
@@ -13,6 +13,9 @@ pub const end_of_line = span - 140
 pub data Rider { basket: Size, at: Spot }
 
 pub data Trip { run: Run, stop: Spot }
+
+// Why an item can't be moved.
+pub type Refusal = comes_packed | rolling | not_waiting | overfills(basket: Size)
 
 pub type Round {
   pub readonly level: Level,
@@ -39,9 +42,8 @@ pub type Round {
       and every earlier in 0..@riders.size - 1 { trip.stop + basket_width <= @riders[earlier].at }
   }
   // These hold for whichever method the page calls, even one that's added later.
-  claim every method {
-    identical(@level, old @level) and clamped_baskets_stay(old self, self)
-  }
+  claim every method except [move] { identical(@level, old @level) }
+  claim every method { clamped_baskets_stay(old self, self) }
   claim every method { trip_starts_at_a_push(old self, self) }
   claim every method { trip_ends_at_its_stop(old self, self) }
   claim every method {
@@ -158,18 +160,44 @@ pub fn Round.wind(edit self, tension: Tension) {
   if not @is_rolling() and not @is_over() { @tension = tension }
 }
 
+// Returns why this item can't be moved there, or none if it can.
+pub fn Round.refusal(self, item: Item, to: Place) -> Refusal? {
+  if @level.comes_packed { return :comes_packed }
+  if @is_rolling() { return :rolling }
+  from = @level.place_of(item)
+  if from is some(basket) and @is_sent(basket) { return :not_waiting }
+  target = to else return none
+  if not @waiting().has(target) { return :not_waiting }
+  if from != to and @level.load(target) + @level.kilos_of(item) > capacity {
+    return :overfills(target)
+  }
+
+  none
+}
+
+// A move that's refused changes nothing.
+pub fn Round.move(edit self, item: Item, to: Place) {
+  if @refusal(item, to) is none { @level.put(item, to) }
+}
+
 pub fn Round.can_send(self, basket: Size) -> Bool {
   claim result
     == (@trip is none
+      and every order in @level.orders { order.basket is not none }
       and basket < @level.baskets.size
       and every rider in @riders { rider.basket != basket and rider.at >= basket_width })
 
-  not @is_rolling() and @waiting().has(basket) and @barrier() is not none
+  not @is_rolling() and @level.is_packed() and @waiting().has(basket) and @barrier() is not none
 }
 
-// Returns false if the basket has already gone, another is rolling, or there's no room.
+// Returns false if the basket has already gone, another is rolling, an order is on the shelf, or
+// there's no room.
 pub fn Round.send(edit self, basket: Size, push: Push) -> Bool {
-  claim result == old (not @is_rolling() and @waiting().has(basket) and @barrier() is not none)
+  claim result
+    == old (not @is_rolling()
+      and @level.is_packed()
+      and @waiting().has(basket)
+      and @barrier() is not none)
   claim if not result { identical(self, old self) }
   claim identical(@level, old @level) and @tension == old @tension
   claim if result { @riders == old @riders + [Rider { basket, at: 0 }] }
@@ -241,7 +269,8 @@ pub fn Round.after(self, basket: Size, push: Push) -> Round? {
 
 // Returns how things stand for an order, or none until its basket has clamped on.
 pub fn Round.verdict(self, order: Order) -> Verdict? {
-  claim (result is none) == (not @is_sent(order.basket) or @rolling_basket() == order.basket)
+  claim (result is not none)
+    == (order.basket is some(basket) and @is_sent(basket) and @rolling_basket() != basket)
   claim every rider in @riders {
     if rider.basket == order.basket and result is some(verdict) {
       verdict == order.platform.judge(rider.at, @cable().depth(rider.at))
@@ -314,14 +343,15 @@ pub fn Round.after_frames(self, basket: Size, push: Push, frames: [F64]) -> Roun
   if played.is_rolling() { none } else { some(played) }
 }
 
-// Each order is in just one basket, which is either at the station or at one place on the cable.
+// Each order is on the shelf or in just one basket, which is either at the station or at one place
+// on the cable.
 pub proof fn each_order_is_carried_once(round: Round, order: Order) {
   require round.level.orders.has(order)
-  claim every basket: Size {
-    round.level.contents(basket).has(order) == (basket == order.basket)
+  claim every place: Place {
+    round.level.contents(place).has(order) == (place == order.basket)
   }
 
-  claim round.waiting().has(order.basket) != round.is_sent(order.basket)
+  claim if order.basket is some(basket) { round.waiting().has(basket) != round.is_sent(basket) }
 }
 
 pub proof fn a_finished_round_has_one_rider_for_each_basket(round: Round) {

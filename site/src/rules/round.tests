@@ -1,4 +1,4 @@
-import ./level { Basket, Platform }
+import ./level { Basket, Platform, Sack }
 
 // With a push of 40 at notch 6, the 4 kg basket of honey stops at 1261 on an empty cable. It hangs
 // 460 deep there, and the sandbag, hanging right behind it, adds 285 to that.
@@ -83,4 +83,46 @@ test "a frame of any length, or of none, moves a basket on and no further than i
   (seconds, at) = each((0.1, 79), (0.0001, 1), (0.0, 1), (-1.0, 1), (F64.nan(), 1), (3600.0, 1261))
   round.roll_for(seconds)
   expect round.riders == [Rider { basket: 0, at }] and round.is_rolling() == (at < 1261)
+}
+
+const pumpkin = Order { ..honey, good: :pumpkin, basket: none }
+
+const unpacked = Level {
+  baskets: [Basket {}, Basket {}],
+  orders: [pumpkin, Order { ..pumpkin, good: :eggs }, Order { ..pumpkin, good: :berries }],
+  sacks: [Sack { basket: none }],
+  comes_packed: false,
+}
+
+fn Round.places(self) -> List<Place> { @level.items().map(item => @level.place_of(item)) }
+
+test "a basket takes ten kilos, and not a kilo more" {
+  var round = Round(unpacked, 6)
+  for item in round.level.items() { round.move(item, 0) }
+  expect round.places() == [0, 0, none, none] and round.level.weight(0) == 11
+  expect round.refusal(:order(2), 0) == :overfills(0) and round.refusal(:order(1), 0) is none
+  round.move(:order(1), 1)
+  round.move(:order(2), 0)
+  expect round.places() == [0, 1, 0, none]
+}
+
+test "nothing is sent while an order is on the shelf, but sand may stay there" {
+  var round = Round(unpacked, 6)
+  round.move(:order(0), 0)
+  round.move(:order(1), 1)
+  expect not round.send(0, 40) and round.after(1, 40) is none
+  round.move(:order(2), 1)
+  expect round.then(0, 90).then(1, 40).is_over()
+}
+
+test "nothing is moved during a trip, into or out of a basket that has gone, or if it came packed" {
+  var round = Round(unpacked, 6)
+  for (order, basket) in [(0, 0), (1, 1), (2, 1)] { round.move(:order(order), basket) }
+  expect round.send(0, 90)
+  expect round.refusal(:sack(0), 1) == :rolling
+  round.roll(span)
+  expect round.refusal(:sack(0), 1) is none and round.refusal(:order(1), none) is none
+  barred: List<(Size, Place)> = [(0, none), (1, 0), (1, 2)]
+  for (order, to) in barred { expect round.refusal(:order(order), to) == :not_waiting }
+  expect Round(errand, 6).refusal(:order(0), none) == :comes_packed
 }
