@@ -2,7 +2,7 @@
 import json { Json }
 import ./acorns { Effort }
 import ./cable { Spot, Tension, span }
-import ./level { Level }
+import ./level { Item, Level, Packing, Place }
 import ./puzzle { Move, play, starting_tension }
 import ./round { Round }
 import ./run { Push }
@@ -20,6 +20,7 @@ pub type Attempt {
   last_try: Move? = none,
   // An attempt has still begun if the change that began it is undone.
   has_begun: Bool = false,
+  has_moved_an_item: Bool = false,
   pub readonly effort: Effort = Effort { has_taken_back: false, has_peeked: false },
 }
   claim @moves.size == @round.riders.size
@@ -55,11 +56,25 @@ pub fn Attempt.aim(edit self, push: Push) {
   @push = push
 }
 
+pub fn Attempt.move(edit self, item: Item, to: Place) {
+  from = @round.level.place_of(item)
+  @round.move(item, to)
+  if @round.level.place_of(item) == from { return }
+  @has_begun = true
+  @has_moved_an_item = true
+}
+
 // Returns false if the push is refused. Otherwise the first basket that's left is chosen next.
 pub fn Attempt.send(edit self) -> Bool {
   basket = @chosen else return false
   if not @round.send(basket, @push) { return false }
-  @moves.push(Move { basket, tension: @round.tension, push: @push })
+  @moves.push(Move {
+    basket,
+    tension: @round.tension,
+    push: @push,
+    packing: @round.level.packing(),
+  })
+
   @chosen = @round.waiting().first()
   @last_try = none
   @has_begun = true
@@ -70,11 +85,13 @@ pub fn Attempt.roll_for(edit self, seconds: F64) { @round.roll_for(seconds) }
 
 pub fn Attempt.can_take_back(self) -> Bool { not @moves.is_empty() }
 
-// Restores the winch, the choice and the strength, so that the push can be tried with one change.
+// Restores the packing, the winch, the choice and the strength, so that the push can be tried with
+// one change.
 pub fn Attempt.take_back(edit self) {
   move = @moves.pop() else return
   @last_try = if @round.is_rolling() { none } else { some(move) }
   @round = play(copy @round.level, @moves) else panic("these pushes have been made")
+  @round.repack(move.packing)
   @round.wind(move.tension)
   @chosen = move.basket
   @push = move.push
@@ -82,15 +99,10 @@ pub fn Attempt.take_back(edit self) {
 }
 
 // Returns how the push that was taken back had ended, for someone who's aiming by eye.
-pub fn Attempt.last_outcome(self) -> Round? {
-  move = try @last_try
-  var tried = copy @round
-  tried.wind(move.tension)
-  tried.after(move.basket, move.push)
-}
+pub fn Attempt.last_outcome(self) -> Round? { (try @last_try).made_in(copy @round) }
 
 // The spyglass is on to begin with, so the view that a puzzle opens with is free. It counts from
-// the first change to the aim, until the last push has ended.
+// the first change to the aim or the packing, until the last push has ended.
 pub fn Attempt.would_look_cost(self) -> Bool {
   @has_begun and not @round.is_over() and not @effort.has_peeked
 }
@@ -107,6 +119,7 @@ pub data Choices {
   push: Push,
   last_try: Move?,
   effort: Effort,
+  packing: Packing? = none,
 }
 
 Choices is Json
@@ -122,15 +135,19 @@ pub fn Attempt.choices(self) -> Choices {
     push: @push,
     last_try: @last_try,
     effort: @effort,
+    packing: @round.level.packing(),
   }
 }
 
-// Returns what it takes to reopen this, or none before its first push and once it's won.
+// Returns what it takes to reopen this. That's none until something has been moved or pushed, and
+// once it's won.
 pub fn Attempt.kept(self) -> Kept? {
   claim (result is none)
-    == (@round.is_won() or (@round.riders.is_empty() and not @effort.has_taken_back))
+    == (@round.is_won()
+      or (@round.riders.is_empty() and not @effort.has_taken_back and not @has_moved_an_item))
 
-  if @round.is_won() or (@moves.is_empty() and not @effort.has_taken_back) { return none }
+  is_under_way = @has_moved_an_item or not @moves.is_empty() or @effort.has_taken_back
+  if @round.is_won() or not is_under_way { return none }
   Kept {
     choices: @choices(),
     rolling_at: if @round.is_rolling() { @round.riders.last()?.at } else { none },
@@ -155,10 +172,12 @@ pub fn reopen(level: Level, kept: Kept) -> Attempt? {
 
   // Even no distance would end the trip of a basket that has no room to leave the station.
   if kept.rolling_at != 0 { attempt.round.roll(kept.rolling_at else span) }
+  attempt.round.repack(choices.packing)
   attempt.wind(choices.tension)
   if choices.chosen is some(basket) { attempt.choose(basket) }
   attempt.aim(choices.push)
   attempt.has_begun = true
+  attempt.has_moved_an_item = not level.comes_packed
   if choices.effort.has_taken_back { attempt.effort.has_taken_back = true }
   attempt.effort.has_peeked = choices.effort.has_peeked
   if attempt.kept() == kept { attempt } else { none }
@@ -167,6 +186,7 @@ pub fn reopen(level: Level, kept: Kept) -> Attempt? {
 // Lets any trip end, and then makes this push if it can be made.
 fn Attempt.replay(edit self, move: Move) {
   @round.roll(span)
+  @round.repack(move.packing)
   @wind(move.tension)
   @choose(move.basket)
   @aim(move.push)

@@ -1,4 +1,5 @@
 import json
+import ./level { Order, Platform, Sack }
 import ./market
 import ./village { puzzles }
 
@@ -16,10 +17,10 @@ type Step =
 type Basket = Int where 0 <= it <= 5
 
 // The two that follow the ten puzzles are markets.
-type Place = Int where 0 <= it < 12
+type Venue = Int where 0 <= it < 12
 
-fn puzzle_at(place: Place) -> puzzle.Puzzle {
-  if place < 10 { puzzles[place] } else { market.generate(place) }
+fn puzzle_at(venue: Venue) -> puzzle.Puzzle {
+  if venue < 10 { puzzles[venue] } else { market.generate(venue) }
 }
 
 fn take_step(edit attempt: Attempt, solution: [Move], step: Step) {
@@ -43,10 +44,10 @@ fn read_back(attempt: Attempt) -> Attempt? {
 
 // This compares whole attempts, so it also covers a field that's added later.
 test "from its first push until it's won, an attempt reopens as the very same" (
-  place: Place,
+  venue: Venue,
   steps: List<Step>,
 ) {
-  made = puzzle_at(place)
+  made = puzzle_at(venue)
   var attempt = Attempt(made.level), has_pushed = false
   for step in steps {
     take_step(edit attempt, made.solution, step)
@@ -124,12 +125,96 @@ test "a round that couldn't have been played isn't reopened" {
 }
 
 test "whatever was stored, it's refused or can be played on" (
-  place: Place,
+  venue: Venue,
   kept: Kept,
   steps: List<Step>,
 ) {
-  made = puzzle_at(place)
-  var attempt = reopen(made.level, kept) else return
-  for step in steps { take_step(edit attempt, made.solution, step) }
-  expect attempt.round.is_won() or read_back(attempt) == attempt
+  made = puzzle_at(venue)
+
+  // Little that's generated could have been played, so it's also tried with a real first push.
+  first = made.solution[0]
+  choices = Choices { ..kept.choices, moves: [first], last_try: none, packing: first.packing }
+  for stored in [kept, Kept { ..kept, choices }] {
+    var attempt = reopen(made.level, stored) else continue
+    for step in steps { take_step(edit attempt, made.solution, step) }
+    expect attempt.round.is_won() or read_back(attempt) == attempt
+  }
+}
+
+const fern = Platform { villager: :frog, at: 1400, depth: 600 }
+
+// The pumpkin and the melon fill a basket each, so they can only swap by way of the shelf.
+const heavy = Level {
+  baskets: [level.Basket {}, level.Basket {}, level.Basket {}],
+  orders: [
+    Order { good: :pumpkin, platform: fern, basket: none },
+    Order { good: :melon, platform: fern, basket: none },
+  ],
+  sacks: [Sack { basket: none }],
+  comes_packed: false,
+}
+
+fn packed_heavily() -> Attempt {
+  var attempt = Attempt(heavy)
+  attempt.move(:order(0), 0)
+  attempt.move(:order(1), 1)
+  attempt
+}
+
+test "taking back restores the packing, and the last try is as it was, however it's repacked" {
+  var attempt = packed_heavily()
+  before = copy attempt.round
+  expect attempt.send()
+  attempt.round.roll(span)
+  ended = copy attempt.round
+  attempt.move(:sack(0), 1)
+  attempt.take_back()
+  expect attempt.round == before
+  swap: List<(Size, Place)> = [(0, none), (1, 0), (0, 1)]
+  for (order, to) in swap {
+    attempt.move(:order(order), to)
+    expect attempt.last_outcome() == ended and read_back(attempt) == attempt
+  }
+
+  expect attempt.choices().packing == [1, 0, none]
+}
+
+test "an item that's moved begins an attempt, even if it's put back, and one that stays doesn't" {
+  var attempt = Attempt(heavy)
+  for to in [none, some(3)] { attempt.move(:sack(0), to) }
+  expect attempt == Attempt(heavy) and attempt.kept() is none
+  for to in [some(2), none] { attempt.move(:sack(0), to) }
+  expect attempt.would_look_cost() and not attempt.effort.has_taken_back
+  expect read_back(attempt) == attempt
+}
+
+test "a round with an impossible packing isn't reopened" {
+  var attempt = packed_heavily()
+  expect attempt.send()
+  attempt.round.roll(span)
+  good = attempt.choices()
+  expect reopen(heavy, Kept { choices: good, rolling_at: none }) == attempt
+  never_possible: List<Packing?> = [
+    none,
+    [],
+    [0, 1],
+    [0, 1, none, none],
+    [0, 3, none],
+    [0, 0, none],
+    [0, 1, 0],
+  ]
+
+  // These take the pumpkin out of the basket that has gone, or push with the melon on the shelf.
+  for packing in never_possible + [[2, 1, none], [none, 1, none]] {
+    expect reopen(heavy, Kept { choices: Choices { ..good, packing }, rolling_at: none }) is none
+  }
+
+  for packing in never_possible + [[0, none, none]] {
+    choices = Choices { ..good, moves: [Move { ..good.moves[0], packing }] }
+    expect reopen(heavy, Kept { choices, rolling_at: none }) is none
+  }
+
+  repacked = Choices { ..good, packing: [0, 1, 2] }
+  expect reopen(heavy, Kept { choices: repacked, rolling_at: none }) is not none
+  expect reopen(heavy, Kept { choices: repacked, rolling_at: 100 }) is none
 }

@@ -42,6 +42,9 @@ pub data Sack { basket: Place }
 // The player can move these. Each is known by its position in the level's list.
 pub type Item = order(Size) | sack(Size)
 
+// This has each item's place, with the orders first and then the sacks.
+pub type Packing = List<Place>
+
 // A basket with sand of its own is a sandbag, which is only there for its weight.
 pub data Basket { sand: Kilos = 0 }
 
@@ -104,6 +107,11 @@ pub fn Level.kilos_of(self, item: Item) -> Kilos {
     :order(i) => @orders[i].good.kilos
     :sack(_) => sack_kilos
   }
+}
+
+// Returns none if the level comes packed, since the player then has no say in it.
+pub fn Level.packing(self) -> Packing? {
+  if @comes_packed { none } else { some(@items().map(item => @place_of(item))) }
 }
 
 // This moves the item whatever the rules say. Round.move is what applies them.

@@ -1,6 +1,6 @@
 // One attempt at a level. Nothing outside this file can move a basket.
 import ./cable { Cable, Load, Spot, Tension, span }
-import ./level { Item, Level, Order, Place, Platform, Verdict, capacity }
+import ./level { Item, Level, Order, Packing, Place, Platform, Verdict, capacity }
 import ./run { Push, Run }
 
 // Two baskets touch when their pulleys are this far apart.
@@ -42,7 +42,7 @@ pub type Round {
       and every earlier in 0..@riders.size - 1 { trip.stop + basket_width <= @riders[earlier].at }
   }
   // These hold for whichever method the page calls, even one that's added later.
-  claim every method except [move] { identical(@level, old @level) }
+  claim every method except [move, repack] { identical(@level, old @level) }
   claim every method { clamped_baskets_stay(old self, self) }
   claim every method { trip_starts_at_a_push(old self, self) }
   claim every method { trip_ends_at_its_stop(old self, self) }
@@ -178,6 +178,15 @@ pub fn Round.refusal(self, item: Item, to: Place) -> Refusal? {
 // A move that's refused changes nothing.
 pub fn Round.move(edit self, item: Item, to: Place) {
   if @refusal(item, to) is none { @level.put(item, to) }
+}
+
+// Gets as near to a packing as the rules allow. Everything goes by way of the shelf, so that two
+// full baskets can swap their loads.
+pub fn Round.repack(edit self, packing: Packing?) {
+  places = packing else return
+  items = @level.items()
+  for item in items { @move(item, none) }
+  for i, item in items { @move(item, places.get(i) else break) }
 }
 
 pub fn Round.can_send(self, basket: Size) -> Bool {
