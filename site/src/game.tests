@@ -106,7 +106,7 @@ test "a basket that blocks the station from behind another isn't the only one to
 }
 
 test "the address chooses the puzzle, and a wrong one gives the first" {
-  tab = open_tab("/?puzzle={each("0", "11", "x", "")}")
+  tab = open_tab("/?puzzle={each("0", "15", "x", "")}")
   expect tab.texts(css("h2")) == ["First delivery"]
   tab.click("4. Good neighbors")
   expect orders(tab) == ["Pip's cheese", "Fern's berries", "Hazel's apples"]

@@ -21,8 +21,8 @@ nav a:hover { border-color: var(--primary) }
 nav a[aria-current] { border-color: var(--primary); background: var(--primary); color: var(--primary-foreground) }
 
 @media (max-width: 50rem) or ((orientation: landscape) and (max-height: 36rem)) {
-  nav { order: 1; flex-wrap: nowrap; width: 100%; gap: 0.15rem }
-  nav a { flex: 1; min-width: 0; border-radius: 0.5rem }
-  nav .market { flex: none; padding: 0 0.3rem; font-size: 0.8rem }
+  nav { display: grid; grid-template-columns: repeat(8, 1fr); order: 1; width: 100%; gap: 0.15rem }
+  nav a { min-width: 0; height: 2.25rem; border-radius: 0.5rem }
+  nav .market { grid-column: span 2; padding: 0; font-size: 0.8rem }
   .acorns { --acorn-width: 0.42rem; gap: 0 }
 }

@@ -32,14 +32,24 @@ test "a market can be won, takes no puzzle's acorns, and leads to the next, or r
   expect tab.texts(css("h2")) == ["Market no. {next}"]
 }
 
-test "the last puzzle is marked on the trail, with its acorns, and leads on to the market" {
+test "puzzle 10 is marked on the trail, with its acorns, and leads on to packing" {
   tab = open_quietly("/?puzzle=10")
   expect tab.texts(css("nav [aria-current=page]")) == ["10"]
   expect tab.attribute("10. Harvest feast", "aria-description") == "0 of 3 acorns"
   solve(tab, puzzles[9])
   expect tab.attribute("10. Harvest feast", "aria-description") == "2 of 3 acorns"
-  tab.click("On to the market")
-  expect tab.texts(css("nav [aria-current=page]")) == ["Market"]
+  tab.click("Next puzzle")
+  expect tab.texts(css("nav [aria-current=page]")) == ["11"]
+}
+
+test "on a phone, every link on the trail is in sight, and wide enough to tap" {
+  (width, height) = each((390, 800), (320, 480), (844, 390), (568, 320))
+  tab = open_tab("/")
+  tab.resize(width, height)
+  links = tab.bounding_boxes(css("nav a"))
+  expect links.size == 15 and links.all(link => link.width >= 28.0)
+  expect links.all(link => link.x >= 0.0 and link.x + link.width <= F64(width))
+  expect links.all(link => link.y >= 0.0 and link.y + link.height <= F64(height))
 }
 
 // The rules' own tests run as native code, so this checks that a browser makes the same village.

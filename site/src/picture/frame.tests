@@ -20,7 +20,12 @@ test "a basket is in reach just when its tag is drawn in the ring" (
 }
 
 test "no puzzle or market can sag a basket out of the picture" {
-  expect puzzles.all(puzzle => puzzle.level.total_weight() <= most_kilos)
+  for puzzle in puzzles {
+    shelved = puzzle.level.items().filter(item => puzzle.level.place_of(item) is none)
+    expect puzzle.level.total_weight() + shelved.sum(item => puzzle.level.kilos_of(item))
+      <= most_kilos
+  }
+
   for at in 0..=span {
     line = Cable { tension: slackest, loads: [Load { at, weight: most_kilos }] }
     expect y(line.depth(at)) + 47.0 <= height

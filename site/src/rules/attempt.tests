@@ -7,6 +7,8 @@ type Step =
   | choose(Basket)
   | wind(Tension)
   | aim(Push)
+  | move(item: u8, to: Basket?)
+  | pack_as_hinted
   | send
   | send_as_hinted
   | roll_a_little
@@ -16,11 +18,16 @@ type Step =
 
 type Basket = Int where 0 <= it <= 5
 
-// The two that follow the ten puzzles are markets.
-type Venue = Int where 0 <= it < 12
+// The two that follow the fourteen puzzles are markets.
+type Venue = Int where 0 <= it < 16
 
 fn puzzle_at(venue: Venue) -> puzzle.Puzzle {
-  if venue < 10 { puzzles[venue] } else { market.generate(venue) }
+  if venue < 14 { puzzles[venue] } else { market.generate(venue) }
+}
+
+fn pack_as_hinted(edit attempt: Attempt, solution: [Move]) {
+  packing = solution[0].packing else return
+  for i, item in attempt.round.level.items() { attempt.move(item, packing[i]) }
 }
 
 fn take_step(edit attempt: Attempt, solution: [Move], step: Step) {
@@ -28,8 +35,16 @@ fn take_step(edit attempt: Attempt, solution: [Move], step: Step) {
     :choose(basket) => attempt.choose(basket)
     :wind(tension) => attempt.wind(tension)
     :aim(push) => attempt.aim(push)
+    :move(item, to) => {
+      items = attempt.round.level.items()
+      attempt.move(items[item % items.size], to)
+    }
+    :pack_as_hinted => pack_as_hinted(edit attempt, solution)
     :send => _ = attempt.send()
-    :send_as_hinted => if solution.get(attempt.moves.size) is some(move) { attempt.replay(move) }
+    :send_as_hinted => if solution.get(attempt.moves.size) is some(move) {
+      pack_as_hinted(edit attempt, solution)
+      attempt.replay(move)
+    }
     :roll_a_little => attempt.roll_for(0.05)
     :settle => attempt.round.roll(span)
     :take_back => attempt.take_back()
@@ -43,24 +58,24 @@ fn read_back(attempt: Attempt) -> Attempt? {
 }
 
 // This compares whole attempts, so it also covers a field that's added later.
-test "from its first push until it's won, an attempt reopens as the very same" (
+test "from its first push or move until it's won, an attempt reopens as the very same" (
   venue: Venue,
   steps: List<Step>,
 ) {
   made = puzzle_at(venue)
-  var attempt = Attempt(made.level), has_pushed = false
+  var attempt = Attempt(made.level), is_under_way = false
   for step in steps {
     take_step(edit attempt, made.solution, step)
-    if attempt.round.is_rolling() { has_pushed = true }
+    if attempt.round.is_rolling() or attempt.round.level != made.level { is_under_way = true }
     expect read_back(attempt)
-      == if has_pushed and not attempt.round.is_won() { some(attempt) } else { none }
+      == if is_under_way and not attempt.round.is_won() { some(attempt) } else { none }
   }
 }
 
 test "a winning push reopens at each frame of its trip, until it has won" {
-  made = puzzle_at(each(0..12))
+  made = puzzle_at(each(0..16))
   var attempt = Attempt(made.level)
-  for move in made.solution { attempt.replay(move) }
+  for _ in made.solution { take_step(edit attempt, made.solution, :send_as_hinted) }
   while attempt.round.is_rolling() {
     expect read_back(attempt) == attempt
     attempt.roll_for(0.1)

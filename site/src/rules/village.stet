@@ -1,6 +1,6 @@
 // The village's puzzles, from the easiest to the hardest.
 import ./cable { Kilos, Spot, Tension }
-import ./level { Basket, Good, Level, Order, Platform, Side, Villager }
+import ./level { Basket, Good, Level, Order, Packing, Platform, Sack, Side, Villager }
 import ./puzzle { Move, Puzzle }
 import ./run { Push }
 
@@ -118,6 +118,70 @@ pub const puzzles: List<Puzzle> = [
     ),
     solution: [move(2, 13, 79), move(1, 14, 77), move(3, 4, 34), move(0, 20, 34), move(4, 6, 58)],
   },
+  Puzzle {
+    title: "Packing day",
+    story: "Today you decide what rides where. There are three orders, and only two baskets.",
+    hint: "Fern and Sid are neighbors, so their orders can share a basket. Send Otis's melon first.",
+    level: unpacked(
+      [
+        order(:honey, :frog, 1400, 600, side: :left),
+        order(:apples, :sloth, 1550, 620),
+        order(:melon, :owl, 3000, 740),
+      ],
+      baskets: 2,
+    ),
+    solution: packed_as([1, 1, 0], [move(0, 10, 84), move(1, 13, 48)]),
+  },
+  Puzzle {
+    title: "Ballast",
+    story: "The shopping is light, and everyone lives low down. Luckily, there's sand on the shelf.",
+    hint: "Pip lives lowest of all, so put the sand in with Pip's eggs.",
+    level: unpacked(
+      [
+        order(:bread, :squirrel, 1450, 800),
+        order(:eggs, :mouse, 2600, 1140),
+        order(:carrots, :owl, 3350, 870),
+      ],
+      baskets: 3,
+      sacks: 3,
+    ),
+    solution: packed_as([2, 1, 0, 1, 1, 1], [move(0, 14, 78), move(1, 10, 80), move(2, 5, 18)]),
+  },
+  Puzzle {
+    title: "Sid's big shop",
+    story: "Sid has ordered more than one basket can hold, and Pip next door is waiting for cheese.",
+    hint: "The apples can ride with the cheese. Stop them where the two rings overlap, and the pumpkin just behind.",
+    level: unpacked(
+      [
+        order(:pumpkin, :sloth, 1960, 960, side: :left),
+        order(:apples, :sloth, 1960, 960, side: :left),
+        order(:cheese, :mouse, 2130, 980),
+        order(:eggs, :owl, 3200, 760),
+      ],
+      baskets: 3,
+    ),
+    solution: packed_as([2, 1, 1, 0], [move(0, 6, 70), move(1, 10, 63), move(2, 12, 43)]),
+  },
+  Puzzle {
+    title: "Winter stores",
+    story: "Snow is coming, and everyone is stocking up. Every basket has to go, whatever is in it.",
+    hint: "Weigh Otis's basket down with sand, and let Fern and Hazel share. The spare basket can go last, empty.",
+    level: unpacked(
+      [
+        order(:cheese, :mouse, 1050, 710),
+        order(:berries, :frog, 2100, 1150, side: :left),
+        order(:apples, :squirrel, 2250, 1150),
+        order(:eggs, :owl, 3200, 1100),
+        order(:bread, :owl, 3200, 1100),
+      ],
+      baskets: 4,
+      sacks: 3,
+    ),
+    solution: packed_as(
+      [2, 1, 1, 0, 0, 0, 0, none],
+      [move(0, 10, 95), move(1, 6, 49), move(2, 20, 39), move(3, 5, 30)],
+    ),
+  },
 ]
 
 data Wish { good: Good, platform: Platform }
@@ -138,6 +202,21 @@ fn packed(wishes: List<List<Wish>>, sand: Kilos = 0) -> Level {
 
   if sand > 0 { baskets.push(Basket { sand }) }
   Level { baskets, orders }
+}
+
+// The baskets are empty, and everything is on the shelf.
+fn unpacked(wishes: List<Wish>, baskets: Size = 1, sacks: Size = 0) -> Level {
+  Level {
+    baskets: List.filled(baskets, Basket {}),
+    orders: wishes.map(wish => Order { good: wish.good, platform: wish.platform, basket: none }),
+    sacks: List.filled(sacks, Sack { basket: none }),
+    comes_packed: false,
+  }
+}
+
+// These solutions pack everything before the first push.
+fn packed_as(packing: Packing, moves: List<Move>) -> List<Move> {
+  moves.map(made => Move { ..made, packing })
 }
 
 fn move(basket: Size, tension: Tension, push: Push) -> Move { Move { basket, tension, push } }

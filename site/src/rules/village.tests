@@ -72,9 +72,10 @@ test "where a hint says to hang one basket against another, the solution does" {
 
 // Acorns are saved under a puzzle's number, so a new puzzle can only go at the end.
 test "each puzzle keeps its number" {
-  expect puzzles[..10].map(puzzle => puzzle.title) == [
+  expect puzzles[..14].map(puzzle => puzzle.title) == [
     "First delivery", "No overtaking", "That sinking feeling", "Good neighbors", "The long haul",
     "Dead weight", "Second helpings", "Sand in the gears", "Runaway", "Harvest feast",
+    "Packing day", "Ballast", "Sid's big shop", "Winter stores",
   ]
 }
 
@@ -137,10 +138,39 @@ test "each puzzle keeps its platforms, its shopping and its baskets" {
       "eggs in 3 to Sid at 1730, 985, left",
       "sand 0 0 0 0 5",
     ],
+    [
+      "honey from the shelf to Fern at 1400, 600, left",
+      "apples from the shelf to Sid at 1550, 620, right",
+      "melon from the shelf to Otis at 3000, 740, right",
+      "sand 0 0",
+    ],
+    [
+      "bread from the shelf to Hazel at 1450, 800, right",
+      "eggs from the shelf to Pip at 2600, 1140, right",
+      "carrots from the shelf to Otis at 3350, 870, right",
+      "sand 0 0 0",
+    ],
+    [
+      "pumpkin from the shelf to Sid at 1960, 960, left",
+      "apples from the shelf to Sid at 1960, 960, left",
+      "cheese from the shelf to Pip at 2130, 980, right",
+      "eggs from the shelf to Otis at 3200, 760, right",
+      "sand 0 0 0",
+    ],
+    [
+      "cheese from the shelf to Pip at 1050, 710, right",
+      "berries from the shelf to Fern at 2100, 1150, left",
+      "apples from the shelf to Hazel at 2250, 1150, right",
+      "eggs from the shelf to Otis at 3200, 1100, right",
+      "bread from the shelf to Otis at 3200, 1100, right",
+      "sand 0 0 0 0",
+    ],
   ]
 
-  index = each(0..10)
-  expect describe(puzzles[index].level) == expected[index]
+  index = each(0..14)
+  errand = puzzles[index].level
+  expect describe(errand) == expected[index] and errand.comes_packed == (index < 10)
+  expect errand.sacks == List.filled(if index is 11 | 13 { 3 } else { 0 }, Sack { basket: none })
 }
 
 // An Order can't name two baskets, but a puzzle could still list the same shopping in both.
@@ -151,8 +181,8 @@ test "no puzzle packs the same order twice, or gives a villager two platforms" {
   homes = errand.platforms()
   expect Set.of(homes.map(platform => platform.villager)).size == homes.size
 
-  // A basket with no order is drawn as a sandbag, and a basket with one shows no sand.
+  // A sandbag shows no orders, and only a basket that the player packs can be empty.
   for basket, packing in errand.baskets {
-    expect (packing.sand > 0) == errand.contents(basket).is_empty()
+    expect (packing.sand > 0) == (errand.comes_packed and errand.contents(basket).is_empty())
   }
 }
