@@ -2,8 +2,10 @@
 import icons { Icon }
 import ./game
 import ./keys
+import ./packing { Packer }
 import ./picture/baskets { Basket }
 import ./rules/cable { slackest, tightest }
+import ./rules/level { Order }
 import ./rules/run { gentlest, hardest }
 import ./words
 
@@ -25,10 +27,19 @@ pub view Winch() {
 }
 
 pub view Baskets() {
+  live comes_packed = game.round.level.comes_packed
+
   <section>
-    <h3 id="baskets">"Choose a basket"</h3>
+    <h3 id="baskets">
+      if @comes_packed { "Choose a basket" } else { "Pack, and choose a basket" }
+    </h3>
     <div class="baskets" role="group" aria-labelledby="baskets">
-      for basket in 0..game.round.level.baskets.size { <Choice basket={basket}/> }
+      if @comes_packed {
+        for basket in 0..game.round.level.baskets.size { <Choice basket={basket}/> }
+      } else {
+        // An item that's in hand doesn't carry over to another attempt.
+        <Packer key={game.attempts}/>
+      }
     </div>
   </section>
 }
@@ -47,19 +58,19 @@ view Choice(basket: Size) {
     </svg>
     <span class="contents">
       if @contents.is_empty() { <span class="order">"Sandbag"</span> }
-      for i, order in @contents key i {
-        <span class="order">
-          "{words.order_name(order)} "
-          if words.standing(game.round, order) is some(standing) {
-            <span class="standing" class.good={game.round.verdict(order) == :in_reach}>
-              {standing}
-            </span>
-          }
-        </span>
-      }
+      for i, order in @contents key i { <Standing order={order}/> }
     </span>
     <span class="weight">"{game.round.level.weight(basket)} kg"</span>
   </button>
+}
+
+pub view Standing(order: Order) {
+  <span class="order">
+    "{words.order_name(order)} "
+    if words.standing(game.round, order) is some(standing) {
+      <span class="standing" class.good={game.round.verdict(order) == :in_reach}>{standing}</span>
+    }
+  </span>
 }
 
 pub view Pusher() {

@@ -5,6 +5,7 @@ import ./route
 import ./rules/acorns
 import ./rules/attempt { Attempt }
 import ./rules/cable { Tension }
+import ./rules/level { Item, Place }
 import ./rules/run { Push }
 import ./settings
 import ./sound
@@ -79,6 +80,8 @@ pub fn wind(tension: Tension) {
 }
 
 pub fn aim(strength: Push) { @attempt.aim(strength) }
+
+pub fn move(item: Item, to: Place) { @attempt.move(item, to) }
 
 pub fn send() {
   if @attempt.send() { sound.zip(@push) }

@@ -54,3 +54,24 @@ pub fn spots(tab: BrowserTab) -> List<Int> {
 pub fn aim(tab: BrowserTab) -> List<Text> {
   tab.texts(css("h3 b")) + tab.texts(css(".choice[aria-pressed=true] .order"))
 }
+
+// Returns the target for the list of what's on the shelf, which is 0 here, or in a waiting basket.
+pub fn list_in(basket: Int) -> Text {
+  css(if basket == 0 { "[aria-label='the shelf']" } else { "[aria-label='basket {basket}']" })
+}
+
+// Clicks each item, and then its new place.
+pub fn put(tab: BrowserTab, items: [Str], basket: Int) {
+  for item in items {
+    tab.click("Move {item}")
+    tab.click(list_in(basket))
+  }
+}
+
+pub fn shelf(tab: BrowserTab) -> List<Text> { tab.texts(css(".shelf .item")) }
+
+pub fn items_in(tab: BrowserTab, basket: Int) -> List<Text> {
+  tab.texts(css("[aria-label='basket {basket}'] .item"))
+}
+
+pub fn weights(tab: BrowserTab) -> List<Text> { tab.texts(css(".weight")) }

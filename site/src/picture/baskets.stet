@@ -77,6 +77,11 @@ view Sandbag() {
   <text class="stencil" y="40">"SAND"</text>
 }
 
+// This is a sack that can be packed, which is drawn at the size of the goods.
+pub view Sand() {
+  <path class="sack ballast" d={sack} transform="translate(0 -20) scale(0.6)"/>
+}
+
 pub view Goods(good: Good) {
   match good {
     :berries => {

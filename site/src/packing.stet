@@ -1,0 +1,118 @@
+// The shelf and the baskets of a puzzle that the player packs.
+import extra/sortable
+import ./controls { Standing }
+import ./game
+import ./picture/baskets { Basket, Goods, Sand }
+import ./rules/level { Item, Level, Order, Place }
+import ./words
+
+// This is an item as it's shown. A sack has no order.
+data Parcel { key item: Item, kilos: Int, order: Order? }
+
+// A screen reader needs the sacks told apart.
+fn Parcel.name(self) -> Text {
+  if @item is :sack(i) { "sack {i + 1}" } else { @label() }
+}
+
+fn Parcel.label(self) -> Text { @order.map(words.order_name) else "Sand" }
+
+fn parcels_in(level: Level, place: Place) -> List<Parcel> {
+  level.items().filter(item => level.place_of(item) == place).map(item => Parcel {
+    item,
+    kilos: level.kilos_of(item),
+    order: if item is :order(i) { some(level.orders[i]) } else { none },
+  })
+}
+
+pub view Packer() {
+  live level = game.round.level
+
+  // A basket that has gone isn't on the board, so nothing can be dragged into it or out of it.
+  live places: List<Place> = [none] + game.round.waiting().map(basket => some(basket))
+  live lists = @places.map(place => parcels_in(@level, place))
+  live board = sortable.board(
+    @lists,
+    parcel => parcel.item,
+    parcel => parcel.name(),
+    flow: :across,
+    on.move: game.move(value.id, @places[value.to.list]),
+  )
+
+  <div class="packer" class.locked={game.round.is_rolling()}>
+    <p class="caption"><b>"Shelf"</b>" Drag an item, or tap it and then a basket."</p>
+    <div class="shelf">
+      <Items board={@board} index={0} label="the shelf" across={3}/>
+    </div>
+    for basket in 0..@level.baskets.size {
+      <div class="berth">
+        <Choice basket={basket}/>
+        if @places.find(basket) is some(index) {
+          <Items board={@board} index={index} label="basket {basket + 1}" across={2}/>
+        } else {
+          <Cargo basket={basket}/>
+        }
+      </div>
+    }
+  </div>
+}
+
+// An item in hand shows in the list that it's over. That mustn't change any list's height, or
+// another basket would slide under the pointer. So a full list makes room by squeezing its items.
+view Items(board: sortable.board<Parcel, Item>, index: Size, label: Str, across: Size) {
+  live size = board.rows(index).size
+  live has_guest = board.planned is some(move) and move.to.list == index and move.from.list != index
+  live rows = max(1, @size.ceil_div(across))
+
+  <sortable.Column
+    board={board}
+    index={index}
+    label={label}
+    class="items"
+    style.--rows={@rows}
+    style.--columns={if @has_guest and @size == @rows * across { across + 1 } else { across }}
+  >
+    view row(parcel) { <Label parcel={parcel}/> }
+  </sortable.Column>
+}
+
+view Label(parcel: Parcel) {
+  <span class="parcel of-{parcel.order?.platform.villager.name else "nobody"}">
+    <svg viewBox="-16 -17 32 30" aria-hidden="true">
+      if parcel.order is some(order) { <Goods good={order.good}/> } else { <Sand/> }
+    </svg>
+    <span>
+      <span class="item">{parcel.label()}</span>"\u{a0}"<small>"{parcel.kilos} kg"</small>
+    </span>
+  </span>
+}
+
+view Choice(basket: Size) {
+  <button
+    class="choice"
+    aria-pressed={game.chosen == basket}
+    disabled={game.round.is_sent(basket)}
+    on.click={game.choose(basket)}
+  >
+    <svg viewBox="-23 -7 46 56" aria-hidden="true">
+      <Basket level={game.round.level} basket={basket}/>
+    </svg>
+    <span>
+      "Basket {basket + 1} "<span class="weight">"{game.round.level.weight(basket)} kg"</span>
+    </span>
+  </button>
+}
+
+// Lists what's in a basket that has gone.
+view Cargo(basket: Size) {
+  live contents = game.round.level.contents(basket)
+  live sacks = game.round.level.sacks_in(basket)
+
+  <div class="cargo">
+    for i, order in @contents key i { <Standing order={order}/> }
+    if @sacks > 0 {
+      <span>"{@sacks.with_noun("sack", "sacks")} of sand"</span>
+    } else if @contents.is_empty() {
+      <span>"Empty"</span>
+    }
+  </div>
+}

@@ -1,0 +1,177 @@
+import test_tabs { BrowserTab, css, open_blank_tab, wait }
+import ./helpers {
+  awards, items_in, launch, list_in, open_quietly, orders, places, put, settle, shelf, spots,
+  take_turn, weights,
+}
+
+with test_tabs
+
+test "packing day can be won by eye, unless the spyglass saw the first item packed" {
+  tab = open_quietly("/?puzzle=11")
+  is_by_eye = each(true, false)
+  if is_by_eye { tab.click("Spyglass") }
+  put(tab, ["Otis's melon"], 1)
+  if not is_by_eye { tab.click("Spyglass") }
+  put(tab, ["Fern's honey", "Sid's apples"], 2)
+  expect weights(tab) == ["7 kg", "8 kg"] and shelf(tab) == []
+  take_turn(tab, "Basket 1", notch: 10, strength: 84)
+  take_turn(tab, "Basket 2", notch: 13, strength: 48)
+  expect spots(tab) == [3010, 1466]
+  expect awards(tab).size == if is_by_eye { 3 } else { 2 }
+  expect awards(tab).has("Judged by eye") == is_by_eye
+}
+
+test "sand can be added between pushes, and taking back returns it to the shelf" {
+  set_time_limit(120s)
+  tab = open_quietly("/?puzzle=12")
+  for i, item in ["Otis's carrots", "Pip's eggs", "Hazel's bread"] { put(tab, [item], i + 1) }
+  launch(tab, notch: 14, strength: 78)
+  put(tab, ["sack 1"], 2)
+  expect tab.count(css(".rolling")) == 1 and weights(tab) == ["3 kg", "2 kg", "3 kg"]
+  settle(tab)
+  expect tab.count(list_in(1)) == 0 and not tab.is_visible("Move Otis's carrots")
+  put(tab, ["sack 1", "sack 2", "sack 3"], 2)
+  expect weights(tab) == ["3 kg", "11 kg", "3 kg"] and spots(tab) == [3354]
+  if each(false, true) {
+    tab.click("Take back")
+    expect spots(tab) == [] and shelf(tab) == ["Sand", "Sand", "Sand"]
+    expect tab.texts(css("h3 b")) == ["notch 14", "strength 78"]
+    expect tab.texts(css(".choice[aria-pressed=true] > span")) == ["Basket 1 3 kg"]
+    expect tab.is_visible("Move Otis's carrots")
+  } else {
+    take_turn(tab, "Basket 2", notch: 10, strength: 80)
+    take_turn(tab, "Basket 3", notch: 5, strength: 18)
+    expect spots(tab) == [3354, 2616, 1456] and awards(tab).has("No basket taken back")
+    expect tab.texts(css(".cargo span:not(.order, .standing)")) == ["3 sacks of sand"]
+  }
+}
+
+test "Sid's big shop has to be split, and the cheese only arrives if it goes before the pumpkin" {
+  set_time_limit(120s)
+  tab = open_quietly("/?puzzle=13")
+  put(tab, ["Otis's eggs"], 1)
+  put(tab, ["Sid's pumpkin", "Pip's cheese"], 3)
+  expect shelf(tab) == ["Sid's apples", "Pip's cheese"] and items_in(tab, 3) == ["Sid's pumpkin"]
+  put(tab, ["Pip's cheese", "Sid's apples"], 2)
+  take_turn(tab, "Basket 1", notch: 6, strength: 70)
+  if each(false, true) {
+    take_turn(tab, "Basket 2", notch: 10, strength: 63)
+    take_turn(tab, "Basket 3", notch: 12, strength: 43)
+    expect spots(tab) == [3188, 2072, 1848] and awards(tab).size == 2
+  } else {
+    take_turn(tab, "Basket 3", notch: 10, strength: 65)
+    take_turn(tab, "Basket 2", notch: 12, strength: 60)
+    expect spots(tab) == [3188, 2074, 1854] and awards(tab) == []
+    expect orders(tab).filter(line => not line.ends_with("delivered")) == ["Pip's cheese too short"]
+  }
+}
+
+test "a packing outlasts a reload, an empty basket has to go too, and sand may stay behind" {
+  set_time_limit(120s)
+  tab = open_quietly("/?puzzle=14")
+  put(tab, ["Otis's eggs", "Otis's bread", "sack 1", "sack 2"], 1)
+  tab.reload()
+  expect items_in(tab, 1) == ["Otis's eggs", "Otis's bread", "Sand", "Sand"]
+  expect weights(tab) == ["10 kg", "1 kg", "1 kg", "1 kg"]
+  put(tab, ["Fern's berries", "Hazel's apples"], 2)
+  put(tab, ["Pip's cheese"], 3)
+  take_turn(tab, "Basket 1", notch: 10, strength: 95)
+  take_turn(tab, "Basket 2", notch: 6, strength: 49)
+  take_turn(tab, "Basket 3", notch: 20, strength: 39)
+  expect awards(tab) == [] and tab.attribute("Push", "aria-disabled") != "true"
+  take_turn(tab, "Basket 4", notch: 5, strength: 30)
+  expect spots(tab) == [3156, 2184, 1026, 806] and awards(tab).size == 2 and shelf(tab) == ["Sand"]
+  tab.click("On to the market")
+  expect tab.texts(css("nav [aria-current=page]")) == ["Market"]
+}
+
+test "starting over returns everything to the shelf, even an item that's in hand" {
+  tab = open_quietly("/?puzzle=11")
+  put(tab, ["Otis's melon", "Sid's apples"], 1)
+  tab.click("Move Sid's apples")
+  tab.press("r")
+  expect tab.count(css(".items [aria-pressed=true]")) == 0
+  if each(false, true) { tab.reload() }
+  expect shelf(tab) == ["Fern's honey", "Sid's apples", "Otis's melon"]
+  expect weights(tab) == ["1 kg", "1 kg"]
+}
+
+type Way = drag | click | finger | tap | keys
+
+fn middle_of(tab: BrowserTab, target: Str) -> (F64, F64) {
+  (box, panel) = (tab.bounding_box(target), tab.bounding_box(css(".packer")))
+  (box.x + box.width / 2.0 - panel.x, box.y + box.height / 2.0 - panel.y)
+}
+
+// The pointer goes to where a basket's button, or the shelf, was before the item was picked up.
+fn carry(tab: BrowserTab, way: Way, item: Str, basket: Int) {
+  (handle, packer) = ("Move {item}", css(".packer"))
+  (x, y) = middle_of(tab, handle)
+  (to_x, to_y) = middle_of(
+    tab,
+    if basket == 0 { list_in(0) } else { css(".choice", showing: "Basket {basket}") },
+  )
+  path = [0.25, 0.5, 0.75, 1.0].map(part => (x + (to_x - x) * part, y + (to_y - y) * part))
+  match way {
+    :drag => {
+      tab.point_at(packer, x, y)
+      tab.pointer_down()
+      for (across, down) in path { tab.point_at(packer, across, down) }
+      tab.pointer_up()
+    }
+    :click => {
+      tab.click(handle)
+      tab.point_at(packer, to_x, to_y)
+      tab.pointer_down()
+      tab.pointer_up()
+    }
+    :finger => {
+      tab.finger_down(packer, x, y)
+      for (across, down) in path { tab.finger_move(packer, across, down) }
+      tab.finger_up()
+    }
+    :tap => {
+      tab.tap(handle)
+      tab.finger_down(packer, to_x, to_y)
+      tab.finger_up()
+    }
+    :keys => {
+      key = if to_y > y { "down" } else { "up" }
+      tab.press_in(handle, "space")
+      arrival = if basket == 0 { " in the shelf." } else { " in basket {basket}." }
+      for _ in 0..10 {
+        tab.press(key)
+        if tab.screen().contains(arrival) { break }
+      }
+
+      tab.press("space")
+      expect tab.is_focused(handle)
+    }
+  }
+
+  wait(500ms)
+}
+
+// The shelf loses a row on the way, and the sack passes over a basket whose row is full.
+test "an item goes where it's put, by mouse, by touch or by keys, and nothing else changes" {
+  set_time_limit(120s)
+  way = Way.all[each(0..Way.all.size)]
+  tab = open_blank_tab()
+  if way is :finger | :tap { tab.add_touch_screen() }
+  tab.resize(390, 1100)
+  tab.visit("/?puzzle=14")
+  for (item, basket, expected) in [
+    ("Otis's eggs", 2, "1 2 1 1"),
+    ("Otis's bread", 2, "1 4 1 1"),
+    ("sack 2", 3, "1 4 4 1"),
+    ("Otis's eggs", 4, "1 3 4 2"),
+    ("sack 2", 1, "4 3 1 2"),
+    ("Otis's bread", 0, "4 1 1 2"),
+  ] {
+    carry(tab, way, item, basket)
+    expect weights(tab).join(" ").replace(" kg", "") == expected
+  }
+
+  expect tab.texts(css("h3 b")) == ["notch 5", "strength 40"]
+  expect tab.texts(css(".choice[aria-pressed=true] > span")) == ["Basket 1 4 kg"]
+}
