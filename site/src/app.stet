@@ -11,7 +11,6 @@ import ./settings
 import ./sling { Sling }
 import ./sound { SoundButton, Speaker, WebAudio }
 import ./spyglass { Spyglass }
-import ./words
 
 with Speaker = WebAudio {}
 
@@ -43,11 +42,11 @@ view Page() {
           <Scene
             round={game.round}
             chosen={game.chosen}
-            ghost={if game.forecast is none { game.last_try } else { game.forecast }}
+            ghost={game.outlined}
             on.choose={game.choose(value)}
           />
         </Sling>
-        <p class="news" role="status">{words.news(game.round)}</p>
+        <p class="news" role="status">{game.news}</p>
       </div>
       <div class="panel">
         <Winch/>

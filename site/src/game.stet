@@ -9,6 +9,7 @@ import ./rules/level { Item, Place }
 import ./rules/run { Push }
 import ./settings
 import ./sound
+import ./words
 
 // Baskets run a little faster than they really would, so that nobody has to wait long.
 const playback_rate = 1.3
@@ -19,6 +20,9 @@ var attempt = Attempt(route.puzzle.level)
 
 // This counts the times that another attempt has taken over, whether new or reopened.
 pub var attempts = 0
+
+// This says why the last item stayed where it was, until the player has changed something.
+var refusal: Text? = none
 
 pub live round = @attempt.round
 pub live chosen = @attempt.chosen
@@ -34,6 +38,11 @@ pub live forecast = if settings.has_spyglass and @chosen is some(basket) {
 } else {
   none
 }
+
+// With the spyglass on, an outline of the last try would be taken for a forecast.
+pub live outlined = if settings.has_spyglass { @forecast } else { @last_try }
+
+pub live news = [@refusal, words.news(@round)].filter_map(it => it).join(" ")
 
 pub fn start_over() {
   rounds.drop(@stop)
@@ -56,6 +65,12 @@ task keep_each_change {
   restart on @attempt.choices()
 
   rounds.keep(@stop, @attempt)
+}
+
+task forget_refusal {
+  restart on @attempt.choices(), @attempts
+
+  @refusal = none
 }
 
 // A phone may close a hidden tab without telling it.
@@ -81,7 +96,11 @@ pub fn wind(tension: Tension) {
 
 pub fn aim(strength: Push) { @attempt.aim(strength) }
 
-pub fn move(item: Item, to: Place) { @attempt.move(item, to) }
+pub fn move(item: Item, to: Place) {
+  if @round.level.place_of(item) == to { return }
+  @refusal = @round.refusal(item, to).map(why => words.refusal(@round.level, item, why))
+  @attempt.move(item, to)
+}
 
 pub fn send() {
   if @attempt.send() { sound.zip(@push) }

@@ -43,8 +43,8 @@ pub fn places(tab: BrowserTab, selector: Str) -> List<Text> {
 }
 
 // Returns how far each basket is from the top station, in centimeters.
-pub fn spots(tab: BrowserTab) -> List<Int> {
-  places(tab, ".rider").map(place => {
+pub fn spots(tab: BrowserTab, of: Str = ".rider") -> List<Int> {
+  places(tab, of).map(place => {
     x = place.replace("translate(", "").cut(',').0.to_float() else panic("no number in {place}")
     ((x - 150.0) * 5.0).round().to_int() else panic("no spot at {x}")
   })

@@ -1,10 +1,64 @@
 import test_tabs { BrowserTab, css, open_blank_tab, wait }
 import ./helpers {
-  awards, items_in, launch, list_in, open_quietly, orders, places, put, settle, shelf, spots,
+  awards, items_in, launch, list_in, news, open_quietly, orders, places, put, settle, shelf, spots,
   take_turn, weights,
 }
 
 with test_tabs
+
+test "a basket isn't overfilled, and nothing is pushed or forecast while an order is on the shelf" {
+  tab = open_quietly("/?puzzle=11")
+  expect shelf(tab) == ["Fern's honey", "Sid's apples", "Otis's melon"]
+  expect weights(tab) == ["1 kg", "1 kg"]
+  expect news(tab) == "Still to pack: Fern's honey, Sid's apples and Otis's melon."
+  put(tab, ["Otis's melon", "Sid's apples", "Fern's honey"], 1)
+  expect weights(tab) == ["11 kg", "1 kg"] and shelf(tab) == ["Fern's honey"]
+  expect news(tab)
+    == "No room for Fern's honey: basket 1 holds at most 10 kg. Still to pack: Fern's honey."
+  tab.click("Push")
+  tab.press("p")
+  tab.point_at(css(".sling"), 500.0, 300.0)
+  tab.pointer_down()
+  tab.point_at(css(".sling"), 300.0, 300.0)
+  tab.pointer_up()
+  expect spots(tab) == [] and places(tab, ".outline") == []
+  expect news(tab).ends_with("Still to pack: Fern's honey.")
+  expect tab.texts(css(".forecast")) == ["It shows nothing until every order is packed."]
+  put(tab, ["Fern's honey"], 2)
+  expect news(tab).starts_with("Set the line") and places(tab, ".outline").size == 1
+}
+
+test "the news forgets a refusal at the next change, and a blocked station doesn't hide the shelf" {
+  tab = open_quietly("/?puzzle=12")
+  put(tab, ["Hazel's bread", "Pip's eggs", "Otis's carrots", "sack 1", "sack 2"], 2)
+  expect news(tab).starts_with("No room for the sand: basket 2 holds at most 10 kg. Set the line")
+  tab.press("up")
+  expect news(tab).starts_with("Set the line")
+  expect tab.texts(css(".forecast")) == ["After this push: no shopping on the line."]
+  take_turn(tab, "Basket 1", notch: 20, strength: 1)
+  put(tab, ["Pip's eggs"], 0)
+  expect news(tab)
+    == "That one is blocking the station. Take it back, and push harder. Still to pack: Pip's eggs."
+}
+
+test "the outline of the last try stays where it ended, however the baskets are repacked" {
+  tab = open_quietly("/?puzzle=11")
+  tab.click("Spyglass")
+  put(tab, ["Otis's melon"], 1)
+  put(tab, ["Fern's honey", "Sid's apples"], 2)
+  take_turn(tab, "Basket 1", notch: 10, strength: 84)
+  tab.click("Take back")
+  put(tab, ["Sid's apples"], 1)
+  expect spots(tab, of: ".outline") == [3010] and weights(tab) == ["11 kg", "4 kg"]
+  tab.reload()
+  expect spots(tab, of: ".outline") == [3010] and weights(tab) == ["11 kg", "4 kg"]
+  tab.click("Spyglass")
+  expect spots(tab, of: ".outline") == [2665]
+  put(tab, ["Otis's melon"], 0)
+  expect spots(tab, of: ".outline") == []
+  tab.click("Spyglass")
+  expect spots(tab, of: ".outline") == [3010]
+}
 
 test "packing day can be won by eye, unless the spyglass saw the first item packed" {
   tab = open_quietly("/?puzzle=11")
@@ -28,6 +82,7 @@ test "sand can be added between pushes, and taking back returns it to the shelf"
   launch(tab, notch: 14, strength: 78)
   put(tab, ["sack 1"], 2)
   expect tab.count(css(".rolling")) == 1 and weights(tab) == ["3 kg", "2 kg", "3 kg"]
+  expect news(tab) == "Nothing can be moved while a basket rolls. There it goes…"
   settle(tab)
   expect tab.count(list_in(1)) == 0 and not tab.is_visible("Move Otis's carrots")
   put(tab, ["sack 1", "sack 2", "sack 3"], 2)

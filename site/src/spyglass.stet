@@ -17,6 +17,8 @@ pub view Spyglass() {
     <p class="forecast">
       if game.forecast is some(forecast) {
         {words.forecast(forecast)}
+      } else if settings.has_spyglass and not game.round.level.is_packed() {
+        "It shows nothing until every order is packed."
       } else if settings.has_spyglass {
         "It shows where the next push will end."
       } else if game.last_try is not none {

@@ -1,6 +1,6 @@
 // What the page says about a round.
-import ./rules/level { Level, Order, Verdict }
-import ./rules/round { Round, basket_width, end_of_line }
+import ./rules/level { Item, Level, Order, Verdict, capacity }
+import ./rules/round { Refusal, Round, basket_width, end_of_line }
 
 pub fn order_name(order: Order) -> Text { "{order.platform.villager.title}'s {order.good.label}" }
 
@@ -30,8 +30,26 @@ pub fn forecast(round: Round) -> Text {
     some("{order_name(order)} {verdict_name(try round.verdict(order))}")
   })
 
-  if standings.is_empty() { return "After this push: only the sandbag on the line." }
-  "After this push: {standings.join(", ")}."
+  if not standings.is_empty() { return "After this push: {standings.join(", ")}." }
+  load = if round.level.comes_packed { "only the sandbag" } else { "no shopping" }
+  "After this push: {load} on the line."
+}
+
+// Joins names as in "eggs, bread and honey".
+fn listed(names: [Text]) -> Text {
+  last = names.size - 1
+  if last == 0 { names[0] } else { "{names[..last].join(", ")} and {names[last]}" }
+}
+
+// Says why an item stayed where it was.
+pub fn refusal(level: Level, item: Item, why: Refusal) -> Text {
+  name = if item is :order(i) { order_name(level.orders[i]) } else { "the sand" }
+  match why {
+    :overfills(basket) => "No room for {name}: basket {basket + 1} holds at most {capacity} kg."
+    :rolling => "Nothing can be moved while a basket rolls."
+    :not_waiting => "That basket has gone."
+    :comes_packed => "These baskets come packed."
+  }
 }
 
 pub fn news(round: Round) -> Text {
@@ -42,18 +60,24 @@ pub fn news(round: Round) -> Text {
   }
 
   if round.is_rolling() { return "There it goes…" }
+  if not round.level.is_packed() {
+    unpacked = "Still to pack: {listed(round.level.contents(none).map(order_name))}."
+    return if round.barrier() is none { "{unblocking(round)} {unpacked}" } else { unpacked }
+  }
+
   if round.riders.is_empty() {
     return "Set the line and choose a basket. Then press Push, or drag left on the picture and let go."
   }
 
-  if round.barrier() is none {
-    count = baskets_in_the_way(round)
-    which = if count == 1 { "it" } else { "{count} baskets" }
-    return "That one is blocking the station. Take {which} back, and push harder."
-  }
-
+  if round.barrier() is none { return unblocking(round) }
   left = round.waiting().size.with_noun("basket", "baskets")
   "{how_it_stopped(round)} With {left} to go, the line has further to sink."
+}
+
+fn unblocking(round: Round) -> Text {
+  count = baskets_in_the_way(round)
+  which = if count == 1 { "it" } else { "{count} baskets" }
+  "That one is blocking the station. Take {which} back, and push harder."
 }
 
 // Counts back to the first basket that left too little room for all that were to follow it.
