@@ -53,4 +53,4 @@ small { color: var(--muted-foreground); font-size: 0.7rem; white-space: nowrap }
 
 .choice:disabled { background: none; opacity: 1 }
 .weight { display: block; color: var(--muted-foreground); font-variant-numeric: tabular-nums }
-.cargo { display: grid; align-content: center; gap: 0.15rem; min-height: 2.7rem; font-size: 0.8rem }
+.cargo { display: grid; align-content: center; gap: 0.15rem; min-height: 2.7rem; padding-block: 0.2rem; padding-right: 0.3rem; font-size: 0.8rem }

@@ -230,3 +230,44 @@ test "an item goes where it's put, by mouse, by touch or by keys, and nothing el
   expect tab.texts(css("h3 b")) == ["notch 5", "strength 40"]
   expect tab.texts(css(".choice[aria-pressed=true] > span")) == ["Basket 1 4 kg"]
 }
+
+// Only the eggs are drawn with an ellipse 5 wide, and they have two.
+test "the picture and the forecast show each basket's goods, sand and tags, after every move" {
+  set_time_limit(120s)
+  tab = open_quietly("/?puzzle=14")
+  expect tab.texts(css(".spare .numeral")) == ["1", "2", "3", "4"]
+  expect tab.count(css(".spare .wicker")) == 8 and tab.count(css(".spare :is(.tag, .sack)")) == 0
+  put(tab, ["Pip's cheese", "Fern's berries", "Otis's eggs", "Otis's bread", "sack 3"], 1)
+  put(tab, ["Hazel's apples"], 2)
+  owners = ["mouse", "frog", "squirrel", "owl"]
+  for (item, basket, sacks, eggs, tags) in [
+    ("sack 1", 2, 1, 2, [1, 1, 0, 1]),
+    ("Otis's bread", 3, 1, 2, [1, 1, 0, 1]),
+    ("sack 3", 0, 0, 2, [1, 1, 0, 1]),
+    ("Hazel's apples", 1, 0, 2, [1, 1, 1, 1]),
+    ("Otis's eggs", 4, 0, 0, [1, 1, 1, 0]),
+  ] {
+    put(tab, [item], basket)
+    expect tab.count(css(".hooked .ballast")) == sacks
+    expect tab.count(css(".hooked ellipse[rx='5']")) == eggs
+    expect owners.map(owner => tab.count(css(".hooked .tag.of-{owner}"))) == tags
+    expect owners.map(owner => tab.count(css(".outline .of-{owner}"))) == tags
+  }
+}
+
+test "however full a basket is, nothing in it is drawn wider than the room that it has" {
+  set_time_limit(120s)
+  (number, items): (Int, List<Str>) = each(
+    (13, ["Sid's pumpkin", "Otis's eggs"]),
+    (11, ["Otis's melon", "Sid's apples"]),
+    (14, ["Fern's berries", "Otis's eggs", "Otis's bread", "sack 1", "sack 2"]),
+  )
+
+  tab = open_quietly("/?puzzle={number}")
+  put(tab, items, 1)
+  scale = 0.8 * tab.bounding_box(css(".sling")).width / 1040.0
+  (box, pulley) =
+    (tab.bounding_boxes(css(".spare"))[0], tab.bounding_boxes(css(".spare .pulley"))[0])
+  middle = pulley.x + pulley.width / 2.0
+  expect middle - box.x <= 22.0 * scale and box.x + box.width - middle <= 22.0 * scale
+}

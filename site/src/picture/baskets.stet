@@ -1,68 +1,82 @@
 // A basket and the shopping in it, drawn with its pulley at the origin.
-import ../rules/level { Good, Level, Order }
+import ../rules/level { Good, Level, Order, Villager }
 import ./frame
 
 const tub = "M-19 24h38l-4 20q-1 3 -4 3h-22q-3 0 -4 -3Z"
 const sack = "M-7 11h14l-3 7q16 10 16 21q0 8 -9 8h-22q-9 0 -9 -8q0 -11 16 -21Z"
 const whole_tag = "M0 -6a6 6 0 0 1 0 12a6 6 0 0 1 0 -12"
-const right_half = "M0 -6a6 6 0 0 1 0 12"
 const whole_cross = "M-8 0h16M0 -8v16"
-const upright = "M0 -8v16"
+
+// Each further owner of a basket colors a smaller part of its cross, over the last one's.
+const cross_parts: List<Text> = [whole_cross, "M0 -8v16", "M0 0v-8", "M0 0h-8", "M0 0h0"]
 
 pub view Basket(level: Level, basket: Size) {
-  live contents = level.contents(basket)
-
-  if @contents.is_empty() {
+  if level.is_sandbag(basket) {
     <Sandbag/>
   } else {
     <path class="rope" d="M-18 24L0 3L18 24"/>
-    for i, order in @contents key i {
-      <g transform="translate({spread(i, @contents.size, 16.0)} 20)"><Goods good={order.good}/></g>
-    }
+    <Pile orders={level.contents(basket)} sacks={level.sacks_in(basket)}/>
     <path class="wicker" d={tub}/>
     <path class="weave" d="M-17 32h34M-15 40h30M-9 25l1 21M9 25l-1 21"/>
     <rect class="wicker" x="-21" y="22" width="42" height="5" rx="2.5"/>
-    <Tag contents={@contents}/>
+    if not level.comes_packed { <text class="numeral" x="-12" y="40">"{basket + 1}"</text> }
+    <Tag owners={level.owners(basket)}/>
   }
   <circle class="pulley" r="5"/>
 }
 
-pub view Outline(level: Level, basket: Size) {
-  live contents = level.contents(basket)
+view Pile(orders: [Order], sacks: Size) {
+  count = sacks + orders.size
+  is_crowded = count > 2 or (count == 2 and orders.any(order => order.good == :pumpkin))
 
-  if @contents.is_empty() {
+  for i in 0..sacks { <g transform={place_in_pile(i, count, is_crowded)}><Sand/></g> }
+  for i, order in orders key i {
+    <g transform={place_in_pile(sacks + i, count, is_crowded)}><Goods good={order.good}/></g>
+  }
+}
+
+// What wouldn't fit side by side is drawn smaller, with the last three in front of the rest.
+fn place_in_pile(index: Size, count: Size, is_crowded: Bool) -> Text {
+  if not is_crowded { return "translate({spread(index, count, 16.0)} 20)" }
+  behind = max(count - 3, 0)
+  if index < behind { return "translate({spread(index, behind, 13.0)} 10) scale(0.7)" }
+  "translate({spread(index - behind, count - behind, 11.5)} 19) scale(0.7)"
+}
+
+pub view Outline(level: Level, basket: Size) {
+  if level.is_sandbag(basket) {
     <path class="faint" d="M0 0v11{sack}"/>
   } else {
     <path class="faint" d="M-19 24L0 0L19 24{tub}"/>
-    <Crosshair contents={@contents}/>
+    <Crosshair owners={level.owners(basket)}/>
   }
 }
 
 // This marks where the middle of a tag would be. It's a cross, so that it's never taken for one.
-view Crosshair(contents: [Order]) {
+view Crosshair(owners: [Villager]) {
+  if owners.is_empty() { return }
   <g transform="translate(0 {frame.tag_drop})">
     <path class="crosshair-rim" d={whole_cross}/>
-    for i, order in contents key i {
-      <path
-        class="crosshair of-{order.platform.villager.name}"
-        d={if i == 0 { whole_cross } else { upright }}
-      />
-    }
+    for i, owner in owners key i { <path class="crosshair of-{owner.name}" d={cross_parts[i]}/> }
   </g>
 }
 
-// A shared basket has a tag in two colors, so that it still has just one middle.
-view Tag(contents: [Order]) {
+// A shared basket has one tag in all its owners' colors, so that it still has just one middle.
+view Tag(owners: [Villager]) {
+  if owners.is_empty() { return }
   <g transform="translate(0 {frame.tag_drop})">
-    for i, order in contents key i {
-      <path
-        class="tag of-{order.platform.villager.name}"
-        d={if i == 0 { whole_tag } else { right_half }}
-      />
-    }
+    for i, owner in owners key i { <path class="tag of-{owner.name}" d={tag_part(i, owners.size)}/> }
     <circle class="tag-rim" r="6.5"/>
     <circle r="1.5" fill="#fff"/>
   </g>
+}
+
+// Each part runs clockwise from the top, and leaves one slice of the part under it showing.
+fn tag_part(index: Size, count: Size) -> Text {
+  if index == 0 { return whole_tag }
+  turn = F64(count - index) / F64(count)
+  angle = (360.0 * turn).to_radians()
+  "M0 0v-6A6 6 0 {if turn > 0.5 { 1 } else { 0 }} 1 {6.0 * angle.sin()} {-6.0 * angle.cos()}Z"
 }
 
 // Returns where to put one of several things in a row that's centered on zero.
@@ -79,7 +93,7 @@ view Sandbag() {
 
 // This is a sack that can be packed, which is drawn at the size of the goods.
 pub view Sand() {
-  <path class="sack ballast" d={sack} transform="translate(0 -20) scale(0.6)"/>
+  <path class="sack ballast" d={sack} transform="translate(0 -22) scale(0.65)"/>
 }
 
 pub view Goods(good: Good) {

@@ -68,6 +68,18 @@ pub fn Level.contents(self, basket: Place) -> List<Order> {
   @orders.filter(order => order.basket == basket)
 }
 
+pub fn Level.is_sandbag(self, basket: Size) -> Bool { @baskets[basket].sand > 0 }
+
+// Returns everyone who has an order in a basket, once each.
+pub fn Level.owners(self, basket: Size) -> List<Villager> {
+  var owners = List<Villager>()
+  for order in @contents(basket) {
+    if not owners.has(order.platform.villager) { owners.push(order.platform.villager) }
+  }
+
+  owners
+}
+
 pub fn Level.sacks_in(self, basket: Size) -> Size { @sacks.count(sack => sack.basket == basket) }
 
 // Returns the weight of what's in a basket.
