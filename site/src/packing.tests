@@ -151,6 +151,19 @@ test "starting over returns everything to the shelf, even an item that's in hand
   expect weights(tab) == ["1 kg", "1 kg"]
 }
 
+test "a push puts down the item in hand, and the keyboard goes on from the shelf" {
+  tab = open_quietly("/?puzzle=12")
+  for i, item in ["Otis's carrots", "Pip's eggs", "Hazel's bread"] { put(tab, [item], i + 1) }
+  tab.press_in("Move sack 3", "space")
+  tab.press("down")
+  expect tab.screen().contains(" in basket 1.")
+  tab.press("p")
+  settle(tab)
+  expect not tab.screen().contains(" in basket ") and weights(tab) == ["3 kg", "2 kg", "3 kg"]
+  tab.press("tab")
+  expect tab.is_focused("Move sack 1")
+}
+
 type Way = drag | click | finger | tap | keys
 
 fn middle_of(tab: BrowserTab, target: Str) -> (F64, F64) {
