@@ -4,6 +4,7 @@ import widgets/dialog { Dialog }
 import widgets/shortcuts
 import ./keys
 import ./route
+import ./rules/level { capacity, sack_kilos }
 import ./words
 
 pub view HintButton() {
@@ -17,10 +18,7 @@ pub view HintButton() {
       <details>
         <summary>"Show me a whole solution"</summary>
         <ol>
-          for i, move in route.puzzle.solution key i {
-            name = words.basket_name(route.puzzle.level, move.basket)
-            <li>"At notch {move.tension}, push {name} with strength {move.push}."</li>
-          }
+          for i, step in words.solution(route.puzzle) key i { <li>{step}</li> }
         </ol>
       </details>
       <button class="primary close" autofocus on.click={@is_open = false}>
@@ -54,7 +52,22 @@ pub view RulesButton() {
           "An order is delivered if the middle of its basket's tag is in the ring of the same color, once the last basket has settled."
         </li>
         <li>
-          "A win earns an acorn. You get another for taking nothing back, and a third for playing without the spyglass, so switch that off before you aim."
+          "A win earns an acorn. You get another for taking nothing back, and a third for playing without the spyglass, so switch that off before you pack or aim."
+        </li>
+      </ul>
+      <h3>"Packing"</h3>
+      <ul>
+        <li>
+          "From puzzle 11 on, you pack the baskets. Drag an item between the shelf and a waiting basket, or click or tap it and then its new place. With the keys, Tab to it, press Space, move it with the arrows, and press Space again."
+        </li>
+        <li>
+          "A basket holds up to {capacity} kg, besides its own 1 kg. A sack of sand weighs {sack_kilos} kg."
+        </li>
+        <li>
+          "Every order has to be packed before you push. Sand may stay behind, but even an empty basket has to go."
+        </li>
+        <li>
+          "You can repack the waiting baskets between pushes. Taking a basket back restores the packing as it was at that push."
         </li>
       </ul>
       <h3>"Keys"</h3>

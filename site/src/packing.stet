@@ -110,7 +110,7 @@ view Cargo(basket: Size) {
   <div class="cargo">
     for i, order in @contents key i { <Standing order={order}/> }
     if @sacks > 0 {
-      <span>"{@sacks.with_noun("sack", "sacks")} of sand"</span>
+      <span>{words.sand(@sacks)}</span>
     } else if @contents.is_empty() {
       <span>"Empty"</span>
     }

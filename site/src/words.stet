@@ -1,14 +1,36 @@
 // What the page says about a round.
 import ./rules/level { Item, Level, Order, Verdict, capacity }
+import ./rules/puzzle { Puzzle, play }
 import ./rules/round { Refusal, Round, basket_width, end_of_line }
 
 pub fn order_name(order: Order) -> Text { "{order.platform.villager.title}'s {order.good.label}" }
 
 // This suits the middle of a sentence.
-pub fn basket_name(level: Level, basket: Size) -> Text {
+fn basket_name(level: Level, basket: Size) -> Text {
+  if not level.comes_packed { return "basket {basket + 1}" }
   contents = level.contents(basket)
   if contents.is_empty() { "the sandbag" } else { contents.map(order_name).join(" and ") }
 }
+
+// A basket can't be repacked once it has gone, so the last push's packing does for them all.
+pub fn solution(puzzle: Puzzle) -> List<Text> {
+  level = play(puzzle.level, puzzle.solution)?.level else panic("the solution was refused")
+  pushes = puzzle.solution.map(move => {
+    "At notch {move.tension}, push {basket_name(level, move.basket)} with strength {move.push}."
+  })
+
+  if level.comes_packed { return pushes }
+  List.filled_by(level.baskets.size, basket => packing_step(level, basket)) + pushes
+}
+
+fn packing_step(level: Level, basket: Size) -> Text {
+  var names = level.contents(basket).map(order_name)
+  if level.sacks_in(basket) > 0 { names.push(sand(level.sacks_in(basket))) }
+  if names.is_empty() { return "Leave basket {basket + 1} empty." }
+  "Put {listed(names)} in basket {basket + 1}."
+}
+
+pub fn sand(sacks: Size) -> Text { "{sacks.with_noun("sack", "sacks")} of sand" }
 
 table verdict_name(verdict: Verdict) -> Str {
   :in_reach  => "in reach"
