@@ -1,4 +1,5 @@
 // The state of the game that's being played.
+import router
 import ./progress
 import ./rounds
 import ./route
@@ -21,8 +22,8 @@ var attempt = Attempt(route.puzzle.level)
 // This counts the times that another attempt has taken over, whether new or reopened.
 pub var attempts = 0
 
-// This says why the last item stayed where it was, until the player has changed something.
-var refusal: Text? = none
+// This heads the news until the player's next deed. It's about the address, or a refused move.
+var notice: Text? = none
 
 pub live round = @attempt.round
 pub live chosen = @attempt.chosen
@@ -42,9 +43,10 @@ pub live forecast = if settings.has_spyglass and @chosen is some(basket) {
 // With the spyglass on, an outline of the last try would be taken for a forecast.
 pub live outlined = if settings.has_spyglass { @forecast } else { @last_try }
 
-pub live news = [@refusal, words.news(@round)].filter_map(it => it).join(" ")
+pub live news = [@notice, words.news(@round)].filter_map(it => it).join(" ")
 
 pub fn start_over() {
+  @notice = none
   rounds.drop(@stop)
   @attempts += 1
   @attempt = Attempt(route.puzzle.level)
@@ -67,10 +69,10 @@ task keep_each_change {
   rounds.keep(@stop, @attempt)
 }
 
-task forget_refusal {
-  restart on @attempt.choices(), @attempts
+task check_address {
+  restart on router.url
 
-  @refusal = none
+  @notice = route.complaint
 }
 
 // A phone may close a hidden tab without telling it.
@@ -81,7 +83,10 @@ task note_trip_on_leaving {
   }
 }
 
-pub fn choose(basket: Size) { @attempt.choose(basket) }
+pub fn choose(basket: Size) {
+  @notice = none
+  @attempt.choose(basket)
+}
 
 pub fn choose_next() {
   current = @chosen else return
@@ -90,23 +95,31 @@ pub fn choose_next() {
 }
 
 pub fn wind(tension: Tension) {
+  @notice = none
   @attempt.wind(tension)
   if @round.tension == tension { sound.ratchet(tension) }
 }
 
-pub fn aim(strength: Push) { @attempt.aim(strength) }
+pub fn aim(strength: Push) {
+  @notice = none
+  @attempt.aim(strength)
+}
 
 pub fn move(item: Item, to: Place) {
   if @round.level.place_of(item) == to { return }
-  @refusal = @round.refusal(item, to).map(why => words.refusal(@round.level, item, why))
+  @notice = @round.refusal(item, to).map(why => words.refusal(@round.level, item, why))
   @attempt.move(item, to)
 }
 
 pub fn send() {
+  @notice = none
   if @attempt.send() { sound.zip(@push) }
 }
 
-pub fn take_back() { @attempt.take_back() }
+pub fn take_back() {
+  @notice = none
+  @attempt.take_back()
+}
 
 task roll {
   run while @round.is_rolling()

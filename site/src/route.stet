@@ -39,6 +39,17 @@ fn asked_for() -> Stop {
   :village(Number.of(number_in_address("puzzle")) else 1)
 }
 
+// This says so if the address has a number that led nowhere. A blank one counts as none.
+pub live complaint: Text? = match @stop {
+  :village(number) if is_in_address("market") =>
+    "There's no such market, so this is puzzle {number}."
+  :village(number) if is_in_address("puzzle") and number != number_in_address("puzzle") =>
+    "There's no such puzzle, so this is puzzle {number}."
+  else => none
+}
+
+fn is_in_address(name: Str) -> Bool { router.query(name) is some(text) and not text.is_blank() }
+
 // Nothing is numbered 0, so that stands for a number that's missing or can't be read.
 fn number_in_address(name: Str) -> Int { router.query(name)?.to_int() else 0 }
 

@@ -71,6 +71,41 @@ test "an address that names no market gives the first puzzle" {
   expect tab.texts(css("h2")) == ["First delivery"]
 }
 
+const opening_news =
+  "Set the line and choose a basket. Then press Push, or drag left on the picture and let go."
+
+test "the news says if there's no such puzzle or market, and only then" {
+  (address, preface) = each(
+    ("/?market=1000", "There's no such market, so this is puzzle 1. "),
+    ("/?market=0", "There's no such market, so this is puzzle 1. "),
+    ("/?puzzle=15", "There's no such puzzle, so this is puzzle 1. "),
+    ("/?puzzle=-1", "There's no such puzzle, so this is puzzle 1. "),
+    ("/?puzzle=x", "There's no such puzzle, so this is puzzle 1. "),
+    ("/?puzzle=1", ""),
+    ("/?puzzle=", ""),
+    ("/", ""),
+  )
+
+  tab = open_tab("/?market=1000")
+  tab.visit(address)
+  expect tab.texts(css("h2")) == ["First delivery"] and news(tab) == preface + opening_news
+  tab.click(each("1. First delivery", "Market"))
+  expect news(tab) == opening_news
+  if address != "/?puzzle=1" {
+    tab.back()
+    expect news(tab) == preface + opening_news
+  }
+}
+
+test "a wrong address is reported over a kept round too, until the player plays on" {
+  tab = open_quietly("/")
+  take_turn(tab, "apples", notch: 16, strength: 20)
+  tab.visit("/?puzzle=15")
+  expect news(tab).starts_with("There's no such puzzle, so this is puzzle 1. 0 of 1 order")
+  tab.press(each("up", "right", "p", "z", "r"))
+  expect not news(tab).contains("no such")
+}
+
 test "a puzzle that Back leads to looks as it does in a new tab, whatever was done in the last" {
   set_time_limit(120s)
   address = each("/?puzzle=10", "/?market=3")
