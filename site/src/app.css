@@ -21,6 +21,7 @@ h2 { margin: 0 auto 0 0; font-family: var(--font-heading); font-size: 1.35rem }
 
 /* The picture stays in sight while the controls scroll. */
 .stage {
+  container-type: inline-size;
   position: sticky;
   top: 0.5rem;
   grid-area: stage;

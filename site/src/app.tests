@@ -230,3 +230,20 @@ test "in a window of any shape, the picture is in sight whenever a control in th
 
   expect reached.size == 11
 }
+
+test "on a phone, a nameplate is high enough to read, and hides no other, nor any wish" {
+  set_time_limit(120s)
+  window = each((390, 800), (360, 740), (844, 390))
+  tab = open_tab("/")
+  tab.resize(window.0, window.1)
+  for number in 1..=14 {
+    tab.visit("/?puzzle={number}")
+    (plates, names) = (tab.bounding_boxes(css(".nameplate")), tab.bounding_boxes(css(".name")))
+    signs = plates + tab.bounding_boxes(css(".board"))
+    expect not plates.is_empty() and signs.all(sign => fits(sign, window))
+    for i, plate in plates {
+      expect plate.height >= 11.0 and names[i].width <= plate.width
+      expect signs.count(sign => sign.overlaps(plate)) == 1
+    }
+  }
+}

@@ -5,6 +5,13 @@
 .nameplate { fill: var(--own) }
 .name { fill: #fff; font-size: 14px; font-weight: 700; text-anchor: middle }
 
+/* In a picture this narrow, a nameplate would be under 11 pixels high. */
+@container (max-width: 36rem) {
+  .nameplate, .name { transform-origin: 0 11px; scale: 1.7 }
+  .name { font-size: 16px; translate: 0 1px }
+  .wishes { translate: 0 14px }
+}
+
 .ring {
   fill: #fff;
   fill-opacity: 0.3;

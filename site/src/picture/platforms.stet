@@ -36,7 +36,7 @@ fn mood(round: Round, platform: Platform) -> Mood {
 view Wishes(orders: [Order]) {
   half = 5.0 + 14.0 * F64(orders.size)
 
-  <g transform="translate(0 50)">
+  <g class="wishes" transform="translate(0 50)">
     <path class="cord" d="M-8 -19v5M8 -19v5"/>
     <rect class="board" x={-half} y="-15" width={2.0 * half} height="28" rx="7"/>
     for i, order in orders key i {
