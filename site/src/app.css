@@ -54,8 +54,8 @@ h2 { margin: 0 auto 0 0; font-family: var(--font-heading); font-size: 1.35rem }
 @media (max-width: 50rem) and (orientation: portrait) {
   .stage { top: 0; z-index: 1 }
 
-  /* This keeps a focused control clear of the picture and three lines of news. */
-  :global(html) { scroll-padding-top: calc(100vw / 1.733 + 4.5rem) }
+  /* This keeps a focused control clear of the picture and four lines of news. */
+  :global(html) { scroll-padding-top: calc(100vw / 1.733 + 5.5rem) }
 }
 
 /* On a phone on its side, there's no room above the picture, so all the rest scrolls beside it. */

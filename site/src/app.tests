@@ -1,5 +1,5 @@
 import test_tabs { BoundingBox, BrowserTab, becomes_true, css, open_tab, wait }
-import ./helpers { launch, news, orders, places, settle, take_turn }
+import ./helpers { launch, news, orders, places, put, settle, take_turn }
 
 with test_tabs
 
@@ -160,7 +160,7 @@ test "nobody celebrates before the last basket has settled, and leaves only fall
 
 test "nothing that someone does at random breaks the page" {
   set_time_limit(120s)
-  tab = open_tab("/?puzzle={each(1, 4, 10)}")
+  tab = open_tab("/?puzzle={each(1, 4, 10, 14)}")
   tab.run_random_steps(60)
 }
 
@@ -244,6 +244,27 @@ test "on a phone, a nameplate is high enough to read, and hides no other, nor an
     for i, plate in plates {
       expect plate.height >= 11.0 and names[i].width <= plate.width
       expect signs.count(sign => sign.overlaps(plate)) == 1
+    }
+  }
+}
+
+// Puzzle 14 has the most to pack, and the news of a refusal in it is the longest there is.
+test "on a phone either way up, the cable, the news and the item in hand stay in sight as you pack" {
+  set_time_limit(120s)
+  window = each((390, 800), (390, 660), (320, 568), (844, 390), (932, 430), (667, 375), (568, 320))
+  tab = open_tab("/?puzzle=14")
+  tab.set_reduced_motion(true)
+  tab.resize(window.0, window.1)
+  put(tab, ["sack 1", "sack 2", "sack 3", "Hazel's apples"], 4)
+  expect news(tab).starts_with("No room") and not tab.overflows_horizontally(css("html"))
+  tab.press_in("Move Pip's cheese", "space")
+  for key in ["down", "up"] {
+    for _ in 0..8 {
+      tab.press(key)
+      wait(100ms)
+      held = tab.bounding_box(css(":focus"))
+      expect fits(held, window) and not held.overlaps(tab.bounding_box(css(".stage")))
+      expect tab.bounding_boxes(css("polyline.cable, .ring, .news")).all(box => fits(box, window))
     }
   }
 }

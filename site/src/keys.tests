@@ -55,7 +55,7 @@ test "the picture that stays at the top of a narrow window doesn't hide the focu
 test "every control is in sight when Tab reaches it, in a window of any shape" {
   set_time_limit(120s)
   (width, height) = each((320, 480), (390, 660), (640, 700), (790, 800), (740, 360), (1280, 500))
-  tab = open_tab("/?puzzle=10")
+  tab = open_tab("/?puzzle={each(10, 14)}")
   tab.resize(width, height)
   tab.focus("How to play")
   for (key, last) in [("tab", "Spyglass"), ("shift+tab", "1. First delivery")] {

@@ -11,7 +11,9 @@
 }
 
 .shelf { border-bottom: 4px solid var(--planks); border-radius: 0.7rem 0.7rem 0 0; background: #c98d4e24 }
-.items :global(li) { position: relative; gap: 0; margin: 0; padding: 0; border: 0; border-radius: 0.5rem }
+.items :global(li) { gap: 0; margin: 0; padding: 0; border: 0; border-radius: 0.5rem }
+.items :global(li:not(.lifted)) { position: relative }
+.items :global(.lifted) { outline: 3px solid var(--primary) }
 .locked .items :global(li) { opacity: 0.5 }
 
 /* The whole of an item is its handle. */
