@@ -1,6 +1,7 @@
 import test_tabs { css, wait }
 import ./helpers {
   aim, awards, launch, open_quietly, orders, places, saved_acorns, settle, spots, take_turn,
+  weights,
 }
 
 with test_tabs
@@ -198,4 +199,43 @@ test "a round still reopens from a full browser, but not as it was before a chan
   tab.click("Take back")
   tab.reload()
   expect spots(tab) == []
+}
+
+// The game wrote both of these before it had packing.
+test "acorns and a round from before packing are still there, and that round can't be repacked" {
+  tab = open_quietly("/")
+  tab.store(
+    :local,
+    "treetop-zip.progress",
+    `{"by_puzzle":[[1,{"delivered":true,"first_try":true,"by_eye":false}]]}`,
+  )
+  written = `{"choices":{"moves":[{"basket":1,"tension":12,"push":72}],"tension":12,"chosen":0,"push":72,"effort":{"has_taken_back":false,"has_peeked":true}}}`
+  tab.store(:local, second_puzzle, written)
+  tab.visit("/?puzzle=11")
+  expect tab.is_visible("Move Fern's honey") and tab.count(css(".shelf")) == 1
+  tab.visit("/?puzzle=2")
+  expect saved_acorns(tab, 1) == 2 and spots(tab) == [2991]
+  expect not tab.is_visible("Move Fern's honey") and tab.count(css(".shelf")) == 0
+  tab.press("up")
+  tab.press("down")
+  expect tab.stored(:local, second_puzzle) == written
+  take_turn(tab, "honey", notch: 11, strength: 44)
+  expect saved_acorns(tab, 2) == 2
+}
+
+test "a kept round with an impossible packing opens afresh" {
+  (packing, expected): (Str, List<Text>) = each(
+    ("[null,0,0]", ["11 kg", "1 kg"]),
+    ("[0,0,0]", ["1 kg", "1 kg"]),
+    ("[2,0,0]", ["1 kg", "1 kg"]),
+    ("[-1,0,0]", ["1 kg", "1 kg"]),
+    ("[1,0]", ["1 kg", "1 kg"]),
+    ("[1,0,0,1]", ["1 kg", "1 kg"]),
+  )
+
+  tab = open_quietly("/?puzzle=11")
+  before = `{"choices":{"moves":[],"tension":5,"chosen":0,"push":40,"effort":{"has_taken_back":false,"has_peeked":true},"packing":`
+  tab.store(:local, "treetop-zip.round.puzzle-11", before + packing + "}}")
+  tab.reload()
+  expect weights(tab) == expected
 }
