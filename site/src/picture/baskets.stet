@@ -29,7 +29,9 @@ view Pile(orders: [Order], sacks: Size) {
   count = sacks + orders.size
   is_crowded = count > 2 or (count == 2 and orders.any(order => order.good == :pumpkin))
 
-  for i in 0..sacks { <g transform={place_in_pile(i, count, is_crowded)}><Sand/></g> }
+  for i in 0..sacks {
+    <g transform={place_in_pile(i, count, is_crowded)}><Sand/></g>
+  }
   for i, order in orders key i {
     <g transform={place_in_pile(sacks + i, count, is_crowded)}><Goods good={order.good}/></g>
   }
@@ -39,7 +41,10 @@ view Pile(orders: [Order], sacks: Size) {
 fn place_in_pile(index: Size, count: Size, is_crowded: Bool) -> Text {
   if not is_crowded { return "translate({spread(index, count, 16.0)} 20)" }
   behind = max(count - 3, 0)
-  if index < behind { return "translate({spread(index, behind, 13.0)} 10) scale(0.7)" }
+  if index < behind {
+    return "translate({spread(index, behind, 13.0)} 10) scale(0.7)"
+  }
+
   "translate({spread(index - behind, count - behind, 11.5)} 19) scale(0.7)"
 }
 
@@ -57,7 +62,9 @@ view Crosshair(owners: [Villager]) {
   if owners.is_empty() { return }
   <g transform="translate(0 {frame.tag_drop})">
     <path class="crosshair-rim" d={whole_cross}/>
-    for i, owner in owners key i { <path class="crosshair of-{owner.name}" d={cross_parts[i]}/> }
+    for i, owner in owners key i {
+      <path class="crosshair of-{owner.name}" d={cross_parts[i]}/>
+    }
   </g>
 }
 
@@ -65,7 +72,9 @@ view Crosshair(owners: [Villager]) {
 view Tag(owners: [Villager]) {
   if owners.is_empty() { return }
   <g transform="translate(0 {frame.tag_drop})">
-    for i, owner in owners key i { <path class="tag of-{owner.name}" d={tag_part(i, owners.size)}/> }
+    for i, owner in owners key i {
+      <path class="tag of-{owner.name}" d={tag_part(i, owners.size)}/>
+    }
     <circle class="tag-rim" r="6.5"/>
     <circle r="1.5" fill="#fff"/>
   </g>

@@ -88,14 +88,18 @@ pub fn Level.load(self, basket: Size) -> Kilos {
   @baskets[basket].sand + sack_kilos * @sacks_in(basket) + goods
 }
 
+// An item adds to its own basket and to no other.
+pub spec fn Level.true_weight(self, basket: Size) -> Int {
+  wicker_kilos
+    + @baskets[basket].sand
+    + sack_kilos * @sacks.count(sack => sack.basket == basket)
+    + @orders.filter(order => order.basket == basket).sum(order => order.good.kilos)
+}
+
 pub fn Level.weight(self, basket: Size) -> Kilos {
-  // Even an empty basket weighs something, and an item adds to its own basket and to no other.
+  // Even an empty basket weighs something.
   claim result > 0
-  claim result
-    == wicker_kilos
-      + @baskets[basket].sand
-      + sack_kilos * @sacks.count(sack => sack.basket == basket)
-      + @orders.filter(order => order.basket == basket).sum(order => order.good.kilos)
+  claim result == @true_weight(basket)
 
   wicker_kilos + @load(basket)
 }
@@ -128,6 +132,14 @@ pub fn Level.packing(self) -> Packing? {
 
 // This moves the item whatever the rules say. Round.move is what applies them.
 pub fn Level.put(edit self, item: Item, to: Place) {
+  // Its weight goes with it, and no other basket's changes.
+  spec kilos = old @kilos_of(item)
+  claim every basket in 0..@baskets.size {
+    spec gained = if to == basket { kilos } else { 0 }
+    spec lost = if old @place_of(item) == basket { kilos } else { 0 }
+    @true_weight(basket) == (old self).true_weight(basket) + gained - lost
+  }
+
   match item {
     :order(i) => @orders[i].basket = to
     :sack(i) => @sacks[i].basket = to

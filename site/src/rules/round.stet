@@ -43,6 +43,12 @@ pub type Round {
   }
   // These hold for whichever method the page calls, even one that's added later.
   claim every method except [move, repack] { identical(@level, old @level) }
+  claim every method {
+    if old (@level.comes_packed or @is_rolling()) { identical(@level, old @level) }
+  }
+  claim every method { has_the_same_items(old @level, @level) }
+  claim every method { nothing_is_overfilled(old @level, @level) }
+  claim every method { sent_baskets_keep_their_loads(old self, @level) }
   claim every method { clamped_baskets_stay(old self, self) }
   claim every method { trip_starts_at_a_push(old self, self) }
   claim every method { trip_ends_at_its_stop(old self, self) }
@@ -50,17 +56,49 @@ pub type Round {
     if old (@is_rolling() or @is_over()) { @tension == old @tension }
   }
 
+// Nothing is lost, copied or readdressed. Only its place can change.
+spec fn has_the_same_items(before: Level, after: Level) -> Bool {
+  after.baskets == before.baskets
+    and after.comes_packed == before.comes_packed
+    and after.sacks.size == before.sacks.size
+    and after.orders.size == before.orders.size
+    and every i, order in before.orders {
+      after.orders[i].good == order.good and after.orders[i].platform == order.platform
+    }
+}
+
+// A basket weighs 1 kg and holds 10, so none that was within that ever goes over it.
+spec fn nothing_is_overfilled(before: Level, after: Level) -> Bool {
+  every basket in 0..before.baskets.size {
+    after.true_weight(basket) <= max(11, before.true_weight(basket))
+  }
+}
+
+spec fn sent_baskets_keep_their_loads(before: Round, after: Level) -> Bool {
+  every rider in before.riders {
+    after.true_weight(rider.basket) == before.level.true_weight(rider.basket)
+      and every i, order in before.level.orders {
+        (after.orders[i].basket == rider.basket) == (order.basket == rider.basket)
+      }
+      and every i, sack in before.level.sacks {
+        (after.sacks[i].basket == rider.basket) == (sack.basket == rider.basket)
+      }
+  }
+}
+
 spec fn clamped_baskets_stay(before: Round, after: Round) -> Bool {
   clamped = before.riders.size - if before.trip is none { 0 } else { 1 }
   after.riders.size >= clamped and every i in 0..clamped { after.riders[i] == before.riders[i] }
 }
 
-// A basket only gets on the cable at the top station, bound for the place where it will first stop.
+// A basket only gets on the cable at the top station, with every order packed, and bound for the
+// place where it will first stop.
 spec fn trip_starts_at_a_push(before: Round, after: Round) -> Bool {
   if before.trip is not none { return true }
   trip = after.trip else return after.riders.size == before.riders.size
   barrier = before.barrier() else return false
   after.riders.size == before.riders.size + 1
+    and every order in after.level.orders { order.basket is not none }
     and after.tension == before.tension
     and after.riders[before.riders.size].at == 0
     and trip.run.cable == before.cable()
@@ -160,15 +198,29 @@ pub fn Round.wind(edit self, tension: Tension) {
   if not @is_rolling() and not @is_over() { @tension = tension }
 }
 
+spec fn Round.is_at_the_station(self, place: Place) -> Bool {
+  if place is some(basket) { @waiting().has(basket) } else { true }
+}
+
 // Returns why this item can't be moved there, or none if it can.
 pub fn Round.refusal(self, item: Item, to: Place) -> Refusal? {
+  spec from = @level.place_of(item)
+  claim (result is none)
+    == (not @level.comes_packed
+      and @trip is none
+      and @is_at_the_station(from)
+      and @is_at_the_station(to)
+      and if to is some(basket) and from != to {
+        @level.true_weight(basket) + @level.kilos_of(item) <= 11
+      })
+
   if @level.comes_packed { return :comes_packed }
   if @is_rolling() { return :rolling }
-  from = @level.place_of(item)
-  if from is some(basket) and @is_sent(basket) { return :not_waiting }
+  source = @level.place_of(item)
+  if source is some(basket) and @is_sent(basket) { return :not_waiting }
   target = to else return none
   if not @waiting().has(target) { return :not_waiting }
-  if from != to and @level.load(target) + @level.kilos_of(item) > capacity {
+  if source != to and @level.load(target) + @level.kilos_of(item) > capacity {
     return :overfills(target)
   }
 
@@ -177,12 +229,27 @@ pub fn Round.refusal(self, item: Item, to: Place) -> Refusal? {
 
 // A move that's refused changes nothing.
 pub fn Round.move(edit self, item: Item, to: Place) {
+  claim if old @refusal(item, to) is none {
+    @level.place_of(item) == to
+  } else {
+    identical(self, old self)
+  }
+
+  claim every other in old @level.items() {
+    other == item or @level.place_of(other) == (old @level).place_of(other)
+  }
+
+  // No basket that's hanging moves, along the cable or down.
+  claim identical(self, Round { ..old self, level: @level }) and @cable() == old @cable()
+
   if @refusal(item, to) is none { @level.put(item, to) }
 }
 
 // Gets as near to a packing as the rules allow. Everything goes by way of the shelf, so that two
 // full baskets can swap their loads.
 pub fn Round.repack(edit self, packing: Packing?) {
+  claim identical(self, Round { ..old self, level: @level }) and @cable() == old @cable()
+
   places = packing else return
   items = @level.items()
   for item in items { @move(item, none) }
