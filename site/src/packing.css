@@ -46,7 +46,18 @@ small { color: var(--muted-foreground); font-size: 0.7rem; white-space: nowrap }
 .berth .items, .cargo { padding-left: 6rem }
 .packer:has(.items :global([aria-pressed="true"])) .choice { pointer-events: none }
 
-.choice { z-index: 0; order: 1; gap: 0.25rem; width: 5.8rem; height: auto; padding: 0.15rem 0.25rem; font-size: 0.8rem; text-align: start }
+.choice {
+  z-index: 0;
+  order: 1;
+  gap: 0.25rem;
+  width: 5.8rem;
+  height: auto;
+  padding: 0.1rem 0.25rem;
+  font-size: 0.8rem;
+  line-height: 1.15rem;
+  text-align: start;
+}
+
 .choice svg { flex: none; width: 1.7rem; height: 2.3rem }
 .choice[aria-pressed="true"] {
   background: color-mix(in srgb, var(--primary) 16%, var(--card));
@@ -55,4 +66,13 @@ small { color: var(--muted-foreground); font-size: 0.7rem; white-space: nowrap }
 
 .choice:disabled { background: none; opacity: 1 }
 .weight { display: block; color: var(--muted-foreground); font-variant-numeric: tabular-nums }
-.cargo { display: grid; align-content: center; gap: 0.15rem; min-height: 2.7rem; padding-block: 0.2rem; padding-right: 0.3rem; font-size: 0.8rem }
+
+.cargo {
+  display: grid;
+  align-content: center;
+  gap: 0.1rem;
+  min-height: calc(var(--rows) * 2.5rem + 0.2rem);
+  padding-right: 0.3rem;
+  font-size: 0.8rem;
+  line-height: 1.15rem;
+}

@@ -6,6 +6,10 @@ import ./picture/baskets { Basket, Goods, Sand }
 import ./rules/level { Item, Level, Order, Place }
 import ./words
 
+// A row has this many items.
+const across_the_shelf = 3
+const across_a_basket = 2
+
 // This is an item as it's shown. A sack has no order.
 data Parcel { key item: Item, kilos: Int, order: Order? }
 
@@ -24,6 +28,8 @@ fn parcels_in(level: Level, place: Place) -> List<Parcel> {
   })
 }
 
+fn rows_for(items: Size, across: Size) -> Size { max(1, items.ceil_div(across)) }
+
 pub view Packer() {
   live level = game.round.level
 
@@ -41,13 +47,13 @@ pub view Packer() {
   <div class="packer" class.locked={game.round.is_rolling()}>
     <p class="caption"><b>"Shelf"</b>" Drag an item, or tap it and then a basket."</p>
     <div class="shelf">
-      <Items board={@board} index={0} label="the shelf" across={3}/>
+      <Items board={@board} index={0} label="the shelf" across={across_the_shelf}/>
     </div>
     for basket in 0..@level.baskets.size {
       <div class="berth">
         <Choice basket={basket}/>
         if @places.find(basket) is some(index) {
-          <Items board={@board} index={index} label="basket {basket + 1}" across={2}/>
+          <Items board={@board} index={index} label="basket {basket + 1}" across={across_a_basket}/>
         } else {
           <Cargo basket={basket}/>
         }
@@ -61,7 +67,7 @@ pub view Packer() {
 view Items(board: sortable.board<Parcel, Item>, index: Size, label: Str, across: Size) {
   live size = board.rows(index).size
   live has_guest = board.planned is some(move) and move.to.list == index and move.from.list != index
-  live rows = max(1, @size.ceil_div(across))
+  live rows = rows_for(@size, across)
 
   <sortable.Column
     board={board}
@@ -102,12 +108,12 @@ view Choice(basket: Size) {
   </button>
 }
 
-// Lists what's in a basket that has gone.
+// Lists what's in a basket that has gone. It's as high as its items were, so that Push stays put.
 view Cargo(basket: Size) {
   live contents = game.round.level.contents(basket)
   live sacks = game.round.level.sacks_in(basket)
 
-  <div class="cargo">
+  <div class="cargo" style.--rows={rows_for(@contents.size + @sacks, across_a_basket)}>
     for i, order in @contents key i { <Standing order={order}/> }
     if @sacks > 0 {
       <span>{words.sand(@sacks)}</span>

@@ -164,6 +164,17 @@ test "a push puts down the item in hand, and the keyboard goes on from the shelf
   expect tab.is_focused("Move sack 1")
 }
 
+test "the Push button stays under the pointer, so a double click doesn't take the basket back" {
+  tab = open_quietly("/?puzzle=12")
+  put(tab, ["Pip's eggs", "sack 1", "sack 2", "sack 3"], 1)
+  put(tab, ["Hazel's bread", "Otis's carrots"], 2)
+  tab.click(css(".choice", showing: each("Basket 1", "Basket 2", "Basket 3")))
+  tab.hover("Push")
+  before = tab.bounding_box("Push")
+  tab.double_click("Push")
+  expect (tab.bounding_box("Push").y - before.y).abs() < 1.0 and spots(tab).size == 1
+}
+
 type Way = drag | click | finger | tap | keys
 
 fn middle_of(tab: BrowserTab, target: Str) -> (F64, F64) {
