@@ -37,9 +37,8 @@ pub view Baskets() {
       if @comes_packed {
         for basket in 0..game.round.level.baskets.size { <Choice basket={basket}/> }
       } else {
-        // The board knows its lists by position, so it starts over when a basket goes or comes
-        // back. An item in hand is then put down, and the focus falls to this.
-        <div tabindex="-1"><Packer key={(game.attempts, game.round.riders.size)}/></div>
+        // An item that's in hand doesn't carry over to another attempt.
+        <Packer key={game.attempts}/>
       }
     </div>
   </section>

@@ -55,7 +55,7 @@ pub fn aim(tab: BrowserTab) -> List<Text> {
   tab.texts(css("h3 b")) + tab.texts(css(".choice[aria-pressed=true] .order"))
 }
 
-// Returns the target for the list of what's on the shelf, which is 0 here, or in a waiting basket.
+// Returns the target for the list of what's on the shelf, which is 0 here, or in a basket.
 pub fn list_in(basket: Int) -> Text {
   css(if basket == 0 { "[aria-label='the shelf']" } else { "[aria-label='basket {basket}']" })
 }

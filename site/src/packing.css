@@ -73,6 +73,7 @@ small { color: var(--muted-foreground); font-size: 0.7rem; white-space: nowrap }
   gap: 0.1rem;
   min-height: calc(var(--rows) * 2.5rem + 0.2rem);
   padding-right: 0.3rem;
+  pointer-events: none;
   font-size: 0.8rem;
   line-height: 1.15rem;
 }

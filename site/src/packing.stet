@@ -33,9 +33,17 @@ fn rows_for(items: Size, across: Size) -> Size { max(1, items.ceil_div(across)) 
 pub view Packer() {
   live level = game.round.level
 
-  // A basket that has gone isn't on the board, so nothing can be dragged into it or out of it.
-  live places: List<Place> = [none] + game.round.waiting().map(basket => some(basket))
-  live lists = @places.map(place => parcels_in(@level, place))
+  // The shelf comes first. A basket that has gone has nothing to pick up, but keeps a list so that
+  // what's dropped on it is refused, and doesn't land in its neighbor.
+  live places: List<Place> = [none] + List.filled_by(@level.baskets.size, basket => some(basket))
+  live lists = @places.map(place => {
+    if place is some(basket) and game.round.is_sent(basket) {
+      []
+    } else {
+      parcels_in(@level, place)
+    }
+  })
+
   live board = sortable.board(
     @lists,
     parcel => parcel.item,
@@ -52,11 +60,13 @@ pub view Packer() {
     for basket in 0..@level.baskets.size {
       <div class="berth">
         <Choice basket={basket}/>
-        if @places.find(basket) is some(index) {
-          <Items board={@board} index={index} label="basket {basket + 1}" across={across_a_basket}/>
-        } else {
-          <Cargo basket={basket}/>
-        }
+        <Items
+          board={@board}
+          index={basket + 1}
+          label="basket {basket + 1}"
+          across={across_a_basket}
+        />
+        if game.round.is_sent(basket) { <Cargo basket={basket}/> }
       </div>
     }
   </div>

@@ -84,7 +84,7 @@ test "sand can be added between pushes, and taking back returns it to the shelf"
   expect tab.count(css(".rolling")) == 1 and weights(tab) == ["3 kg", "2 kg", "3 kg"]
   expect news(tab) == "Nothing can be moved while a basket rolls. There it goes…"
   settle(tab)
-  expect tab.count(list_in(1)) == 0 and not tab.is_visible("Move Otis's carrots")
+  expect items_in(tab, 1) == [] and not tab.is_visible("Move Otis's carrots")
   put(tab, ["sack 1", "sack 2", "sack 3"], 2)
   expect weights(tab) == ["3 kg", "11 kg", "3 kg"] and spots(tab) == [3354]
   if each(false, true) {
@@ -151,17 +151,26 @@ test "starting over returns everything to the shelf, even an item that's in hand
   expect weights(tab) == ["1 kg", "1 kg"]
 }
 
-test "a push puts down the item in hand, and the keyboard goes on from the shelf" {
+test "what's dropped on a basket that has gone stays where it was, and the news says why" {
   tab = open_quietly("/?puzzle=12")
   for i, item in ["Otis's carrots", "Pip's eggs", "Hazel's bread"] { put(tab, [item], i + 1) }
-  tab.press_in("Move sack 3", "space")
-  tab.press("down")
-  expect tab.screen().contains(" in basket 1.")
-  tab.press("p")
+  take_turn(tab, "Basket 1", notch: 14, strength: 78)
+  expect tab.screen().contains("Dropped Hazel's bread, 1 of 1 in basket 3.")
+  item = each("sack 1", "Hazel's bread")
+  if each(false, true) { tab.drag("Move {item}", list_in(1)) } else { put(tab, [item], 1) }
+  expect weights(tab) == ["3 kg", "2 kg", "3 kg"]
+  expect news(tab).starts_with("That basket has already gone. It has clamped on.")
+}
+
+test "an item in hand goes with its basket, if that's pushed" {
+  tab = open_quietly("/?puzzle=12")
+  for i, item in ["Otis's carrots", "Pip's eggs", "Hazel's bread"] { put(tab, [item], i + 1) }
+  tab.press_in("Move Otis's carrots", "space")
+  for key in ["down", "p"] { tab.press(key) }
   settle(tab)
-  expect not tab.screen().contains(" in basket ") and weights(tab) == ["3 kg", "2 kg", "3 kg"]
-  tab.press("tab")
-  expect tab.is_focused("Move sack 1")
+  expect tab.count(css(".lifted")) == 0 and orders(tab)[0].starts_with("Otis's carrots")
+  put(tab, ["sack 1"], 2)
+  expect weights(tab) == ["3 kg", "5 kg", "3 kg"]
 }
 
 test "the Push button stays under the pointer, so a double click doesn't take the basket back" {

@@ -69,7 +69,7 @@ pub fn refusal(level: Level, item: Item, why: Refusal) -> Text {
   match why {
     :overfills(basket) => "No room for {name}: basket {basket + 1} holds at most {capacity} kg."
     :rolling => "Nothing can be moved while a basket rolls."
-    :not_waiting => "That basket has gone."
+    :not_waiting => "That basket has already gone."
     :comes_packed => "These baskets come packed."
   }
 }
