@@ -49,9 +49,10 @@ In puzzles 11 to 14 the baskets are numbered and start empty, and every order an
 shelf. The other puzzles and the markets come packed, and can't be repacked.
 
 - You move one item at a time, between the shelf and the waiting baskets, but not while one rolls.
-  Drag it, or click or tap it and then its new place, or use Space and the arrow keys.
+  Drag it, or click or tap it and then its new place, or use Space and the arrow keys. Items are
+  listed in one order, wherever in a basket you drop them.
 - A basket holds at most 10 kg, besides its own 1 kg, and a sack weighs 3 kg. A move that would
-  overfill one changes nothing and costs nothing, and the news says why.
+  overfill one changes nothing and costs nothing, and the news says why until you next play.
 - While an order is on the shelf, nothing can be pushed, the spyglass shows no outline, and the news
   names what's left to pack. Sand may stay behind. Every basket has to be sent, even an empty one.
 - "Take back" restores the whole packing as it was at that push, and "Start over" returns everything
@@ -90,8 +91,16 @@ These hold for calls that don't overflow. That would take weights far beyond the
 - **A delivery counts just when** every basket has been sent, none is rolling, and the order's
   basket is within reach of its platform, on the cable as it hangs with all of them. A miss is named
   after the direction in which it's furthest out.
-- **Each order is in exactly one basket,** and no basket is on the cable twice. That no puzzle or
+- **Every item is in exactly one place, and at each push every order is in a basket.** No method of
+  a round adds, loses or readdresses an item, and no basket is on the cable twice. That no puzzle or
   market lists the same shopping as two orders is only tested.
+- **No basket is ever packed over 10 kg.** That every puzzle and market starts within that is only
+  tested.
+- **A move is allowed just when** the puzzle doesn't come packed, nothing is rolling, it's between
+  the shelf and waiting baskets, and the item fits. It then moves that item alone, and otherwise
+  changes nothing. That the page asks for the move that you made is only tested.
+- **A sent basket keeps its contents and its weight, and repacking never moves a hanging basket,**
+  along the cable or down. That taking back a later basket leaves it so is only tested.
 - **Every basket weighs something:** its wicker, its sand and its own orders.
 - **Sending a basket lowers every earlier one,** unless it has no room to leave the station, and
   never lifts one. It deepens the sag everywhere between the stations, though that may be by less
@@ -115,10 +124,11 @@ and weight too. No claim covers what the page draws.
 
 - A market's solution is played each time that one is made, and the market is only shown if that
   wins. Nothing proves that the search ends, but a test makes all 999.
-- A kept round is played over again from its pushes, and only reopens if that leads to just what was
-  kept. So it never reopens already won, or let off a take-back or a look that was kept with it.
-- Where the prover can't show that a level's orders name baskets that it has, that's checked as the
-  level is made.
+- A kept round is played over again from its packings and pushes, and only reopens if that leads to
+  just what was kept. So it never reopens already won, or let off a take-back or a look that was
+  kept with it.
+- Where the prover can't show that a level's items name baskets that it has, that's checked as the
+  level is made or changed.
 
 ### Only tested
 
@@ -132,16 +142,21 @@ and weight too. No claim covers what the page draws.
   all 999 to a digest, and another opens one on the page. Each market's hint and spacing are tested.
 - **That a reopened round is the very one that was left,** on generated games of every puzzle and
   two markets, and that nothing done in one tab changes the round in another.
-- What the page shows and does: the drawing, the words, the spyglass, dragging, the keys, taking
-  back, starting over and saving. Generated games of puzzle 2 are compared with a plain model, and
-  the drawn baskets are measured in Chromium, once they've stopped swinging.
+- That taking back restores the packing, and that repacking leaves the last try where it was.
+  Generated games of puzzles 11 to 14 are compared with a plain model.
+- What the page shows and does: the drawing, the words, the spyglass, dragging, the keys, packing,
+  taking back, starting over and saving. Generated games of puzzle 2 are compared with a plain
+  model, and the drawn baskets are measured in Chromium, once they've stopped swinging.
 - That the advice at a blocked station works, that a tap sends nothing on a small screen, that the
   control with the focus is in sight, that the picture and the news stay in sight with every control
   in the panel, and that no note starts while the sound is off.
+- That on a phone the trail's links are wide enough, the nameplates are high enough, and the cable
+  and the news stay in sight as you pack.
 
 Nothing checks how the notes sound, that none is played before the first click or key, how an
-outline's cross looks, or that a drag with another mouse button is ignored. Most hints are tested
-against their puzzle's solution, but a change to a hint's words wouldn't be noticed.
+outline's cross looks, or that a drag with another mouse button is ignored. Most of the first ten
+hints are tested against their puzzle's solution, but a change to a hint's words wouldn't be
+noticed.
 
 ## Where the brief was silent
 
@@ -161,11 +176,13 @@ that order. site/src/picture/ draws a round. In site/src/, game.stet holds the s
 progress.stet and settings.stet keep things in the browser, app.stet lays out the page, and the
 other files are its controls. Tests are beside what they test.
 
-It uses Stet's look, icons, dialog and shortcuts. These parts were left out:
+It uses Stet's look, icons, dialog and shortcuts, and a board from extra/sortable for packing. The
+board can't be told of a refusal, so a screen reader hears that the item was dropped, and then from
+the news that it wasn't. These parts were left out:
 
 - extra/undo, since its steps can't be read out to be saved.
 - extra/data_table, since the baskets are buttons to choose from, and not a table.
-- extra/sortable, since baskets are sent one at a time and there's no list to arrange. Its
-  `dragging` has a finger rest before it moves, where a slingshot has to answer at once.
+- extra/sortable's `dragging`, for the slingshot. It has a finger rest before it moves, where a
+  slingshot has to answer at once.
 - widgets/toasts and tooltips, since news has a line of its own that stays, and the controls have
   their names on them.

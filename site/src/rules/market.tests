@@ -57,6 +57,8 @@ test "every market has room for its platforms, and asks for each order once" {
     expect spots[0] >= 600 and spots[spots.size - 1] <= 3350
     for i in 1..spots.size { expect spots[i] - spots[i - 1] >= 680 }
 
+    for basket in 0..made.baskets.size { expect made.load(basket) <= 10 }
+
     // frame.tests shows that this much can't sag out of the picture.
     kilos = made.baskets.sum(basket => 1 + basket.sand) + made.orders.sum(order => order.good.kilos)
     expect kilos == made.total_weight() and kilos <= most_kilos

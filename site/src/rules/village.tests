@@ -183,6 +183,7 @@ test "no puzzle packs the same order twice, or gives a villager two platforms" {
 
   // A sandbag shows no orders, and only a basket that the player packs can be empty.
   for basket, packing in errand.baskets {
+    expect errand.load(basket) <= 10
     expect (packing.sand > 0) == (errand.comes_packed and errand.contents(basket).is_empty())
   }
 }
