@@ -43,6 +43,20 @@ market" leads to the next by number, at any time.
 An address with a puzzle or a market that doesn't exist opens puzzle 1, and the news says so until
 you next play. A blank number counts as none, and isn't remarked on.
 
+### Bringing a basket back
+
+Once a basket has left the station, its row shows the notch and the strength that it was sent with,
+and has a "Bring back" button. That works while a basket rolls, and after a win or a loss.
+
+- The basket returns to the station, is chosen and gets the keyboard's focus. The notch, the
+  strength and any packing are as they were at its push.
+- Baskets can't pass each other, so **any that were sent after it come back too,** and their numbers
+  go. The button's tooltip says how many. Those that were sent before it stay where they are.
+- It counts as a take-back for the acorns, and the round is kept, even one that had been won.
+- With the spyglass off, the outline shows that basket as it hung when it stopped, before any later
+  one lowered it. There's none if that basket was itself still rolling.
+- A row is as high before its basket goes as after, so Push stays put.
+
 ### Packing
 
 In puzzles 11 to 14 the baskets are numbered and start empty, and every order and sack starts on a
