@@ -98,6 +98,16 @@ pub fn Attempt.take_back(edit self) {
   @effort.has_taken_back = true
 }
 
+// Returns the push that a basket left the station with, or none if it's waiting.
+pub fn Attempt.sent_with(self, basket: Size) -> Move? {
+  @moves.first_where(move => move.basket == basket)
+}
+
+// Baskets can't pass each other, so those that were sent after this one come back first.
+pub fn Attempt.bring_back(edit self, basket: Size) {
+  while @round.is_sent(basket) { @take_back() }
+}
+
 // Returns how the push that was taken back had ended, for someone who's aiming by eye.
 pub fn Attempt.last_outcome(self) -> Round? { (try @last_try).made_in(copy @round) }
 

@@ -14,6 +14,7 @@ type Step =
   | roll_a_little
   | settle
   | take_back
+  | bring_back(Basket)
   | look
 
 type Basket = Int where 0 <= it <= 5
@@ -48,6 +49,7 @@ fn take_step(edit attempt: Attempt, solution: [Move], step: Step) {
     :roll_a_little => attempt.roll_for(0.05)
     :settle => attempt.round.roll(span)
     :take_back => attempt.take_back()
+    :bring_back(basket) => attempt.bring_back(basket)
     :look => attempt.look()
   }
 }
@@ -94,6 +96,34 @@ test "a basket that has no room to leave the station reopens before its trip end
   expect attempt.round.is_rolling() and read_back(attempt) == attempt
   attempt.roll_for(0.05)
   expect not attempt.round.is_rolling() and read_back(attempt) == attempt
+}
+
+test "bringing back any basket of a solution undoes its push and the later ones, and no more" {
+  made = puzzle_at(each(0..16))
+  var attempt = Attempt(made.level)
+  for _ in made.solution { take_step(edit attempt, made.solution, :send_as_hinted) }
+  is_rolling = each(false, true)
+  if not is_rolling { attempt.round.roll(span) }
+  for turn, move in made.solution {
+    var retried = copy attempt
+    retried.bring_back(move.basket)
+    expect retried.round.riders == attempt.round.riders[..turn] and not retried.round.is_rolling()
+    expect (retried.chosen, retried.round.tension, retried.push)
+      == (move.basket, move.tension, move.push)
+    for i, other in made.solution {
+      expect retried.sent_with(other.basket) == if i < turn { some(other) } else { none }
+    }
+
+    had_stopped = not is_rolling or turn < made.solution.size - 1
+    expect retried.last_outcome()
+      == if had_stopped { play(made.level, made.solution[..turn + 1]) } else { none }
+    expect retried.effort.has_taken_back and read_back(retried) == retried
+
+    // It's waiting now, so there's nothing more to bring back.
+    before = copy retried
+    retried.bring_back(move.basket)
+    expect retried == before
+  }
 }
 
 // In puzzle 2, the bread stops at 2991, and the honey then wins.

@@ -16,9 +16,11 @@ type Step =
   | push(Berth, Tension, Push)
   | settle
   | take_back
+  | bring_back(Berth)
   | reload
 
-data Sent { basket: Int, places: List<Int> }
+// `ended` is the cable as it hung once the basket had stopped.
+data Sent { basket: Int, tension: Tension, push: Push, places: List<Int>, ended: Cable? = none }
 
 // The orders come first in each list, and then the sacks.
 data Model {
@@ -87,13 +89,26 @@ fn take_step(edit game: Attempt, edit model: Model, number: Number, step: Step) 
       has_gone = game.send()
       expect has_gone == (is_due and not model.places[..model.orders].has(0))
       if has_gone and chosen is some(index) {
-        model.sent.push(Sent { basket: index + 1, places: model.places })
+        model.sent.push(Sent { basket: index + 1, tension, push, places: model.places })
         model.is_rolling = true
         model.last_try = none
       }
     }
     :settle => {
       while game.round.is_rolling() { game.roll_for(1.0) }
+      if model.is_rolling { model.sent[model.sent.size - 1].ended = game.round.cable() }
+      model.is_rolling = false
+    }
+    :bring_back(basket) => {
+      game.bring_back(Size.of(basket - 1) else return)
+      turn = model.sent.find_where(sent => sent.basket == basket) else return
+      sent = copy model.sent[turn]
+      expect (game.chosen, game.round.tension, game.push)
+        == (Size.of(basket - 1), sent.tension, sent.push)
+      model.sent.truncate(turn)
+      model.places = sent.places
+      model.last_try = sent.ended
+      model.has_taken_back = true
       model.is_rolling = false
     }
     :take_back => {
@@ -116,7 +131,7 @@ fn take_step(edit game: Attempt, edit model: Model, number: Number, step: Step) 
   }
 }
 
-test "packing agrees with a plain model" (number: Number, starts_packed: Bool, steps: List<Step>) {
+fn compare_with_model(number: Number, starts_packed: Bool, steps: [Step]) {
   var game = Attempt(puzzles[number - 1].level), model = model_of(number)
   if starts_packed { take_step(edit game, edit model, number, :pack_in_turn) }
   for step in steps {
@@ -125,8 +140,33 @@ test "packing agrees with a plain model" (number: Number, starts_packed: Bool, s
     expect level.packing() == model.places.map(place => Size.of(place - 1))
     for basket in 1..=model.baskets { expect level.weight(basket - 1) == 1 + model.load(basket) }
     expect game.round.riders.map(rider => rider.basket + 1) == model.sent.map(sent => sent.basket)
+    for basket in 1..=model.baskets {
+      expect game.sent_with(basket - 1).map(move => (move.tension, move.push))
+        == model.sent.first_where(sent => sent.basket == basket).map(it => (it.tension, it.push))
+    }
+
     expect game.last_outcome()?.cable() == model.last_try
     expect game.effort.has_taken_back == model.has_taken_back
     expect (game.kept() is not none) == (model.has_moved and not game.round.is_won())
   }
+}
+
+test "packing agrees with a plain model" (number: Number, starts_packed: Bool, steps: List<Step>) {
+  compare_with_model(number, starts_packed, steps)
+}
+
+// Generated steps seldom leave several baskets on the cable, each with a packing of its own.
+test "the model agrees on bringing back each of three baskets, with sand moved between them" {
+  pushes: List<Step> = [
+    :push(3, 14, 90),
+    :settle,
+    :move(3, 1),
+    :push(1, 10, 70),
+    :settle,
+    :move(4, 2),
+    :push(2, 5, 30),
+  ]
+
+  pause = each(Step.settle, Step.reload)
+  compare_with_model(12, starts_packed: true, pushes + [pause, :bring_back(each(1, 2, 3)), :reload])
 }
