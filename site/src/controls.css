@@ -31,10 +31,12 @@ input[type="range"] { display: block; width: 100%; margin: 0 }
   font-size: 0.75rem;
 }
 
-.baskets { display: grid; gap: 0.3rem }
+.baskets { --dispatch-height: 1.75rem; display: grid; gap: 0.3rem }
+.berth { --dispatch-indent: 3.2rem; display: grid }
 
 .choice {
   display: flex;
+  grid-area: 1 / 1;
   gap: 0.5rem;
   height: auto;
   padding: 0.15rem 0.6rem 0.15rem 0.35rem;
@@ -53,6 +55,10 @@ input[type="range"] { display: block; width: 100%; margin: 0 }
 .contents { display: grid; flex: 1; gap: 0.15rem }
 .order { display: flex; align-items: center; justify-content: space-between; gap: 0.4rem }
 .weight { color: var(--muted-foreground); font-variant-numeric: tabular-nums }
+
+/* A waiting basket keeps room for how it will be sent, so that Push stays put when it goes. */
+.contents, .weight { margin-block: calc(var(--dispatch-height) / 2) }
+.choice:disabled :is(.contents, .weight) { margin-block: 0 var(--dispatch-height) }
 
 .standing {
   padding: 0 0.45rem;

@@ -1,5 +1,6 @@
 // The three steps of a turn: tighten, choose and push.
 import icons { Icon }
+import ./dispatch { Dispatch }
 import ./game
 import ./keys
 import ./packing { Packer }
@@ -35,7 +36,9 @@ pub view Baskets() {
     </h3>
     <div class="baskets" role="group" aria-labelledby="baskets">
       if @comes_packed {
-        for basket in 0..game.round.level.baskets.size { <Choice basket={basket}/> }
+        for basket in 0..game.round.level.baskets.size {
+          <div class="berth"><Choice basket={basket}/><Dispatch basket={basket}/></div>
+        }
       } else {
         // An item that's in hand doesn't carry over to another attempt.
         <Packer key={game.attempts}/>

@@ -7,6 +7,7 @@ import ./rules/acorns
 import ./rules/attempt { Attempt }
 import ./rules/cable { Tension }
 import ./rules/level { Item, Place }
+import ./rules/puzzle { Move }
 import ./rules/run { Push }
 import ./settings
 import ./sound
@@ -44,6 +45,8 @@ pub live forecast = if settings.has_spyglass and @chosen is some(basket) {
 pub live outlined = if settings.has_spyglass { @forecast } else { @last_try }
 
 pub live news = [@notice, words.news(@round)].filter_map(it => it).join(" ")
+
+pub fn sent_with(basket: Size) -> Move? { @attempt.sent_with(basket) }
 
 pub fn start_over() {
   @notice = none

@@ -1,5 +1,5 @@
 import test_tabs { BrowserTab, css, open_tab, wait }
-import ./helpers { launch, news, orders, places, settle, take_turn }
+import ./helpers { launch, news, orders, places, pushes, settle, take_turn }
 import ./picture/frame
 import ./rules/cable
 import ./rules/puzzle { Move, play }
@@ -309,6 +309,11 @@ fn compare_with_model(is_by_eye: Bool, steps: List<Step>) {
     take_step(tab, edit model, step)
     played = model.round()
     expect places(tab, ".rider") == hung_places(played, model.aim.tension)
+    expect pushes(tab) == [0, 1].map(basket => {
+      sent = model.sent.first_where(move => move.basket == basket) else return ""
+      "notch {sent.tension}, strength {sent.push}"
+    })
+
     outlines = model.outlined().map(ghost => hung_places(ghost, ghost.tension)) else []
     expect places(tab, ".outline") == outlines
     expect tab.texts(css("h3 b"))[0] == "notch {model.aim.tension}"

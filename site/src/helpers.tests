@@ -75,3 +75,10 @@ pub fn items_in(tab: BrowserTab, basket: Int) -> List<Text> {
 }
 
 pub fn weights(tab: BrowserTab) -> List<Text> { tab.texts(css(".weight")) }
+
+// Returns what each basket's row says of its push, which is "" if it says nothing.
+pub fn pushes(tab: BrowserTab) -> List<Text> {
+  List.filled_by(tab.count(css(".berth")), i => {
+    tab.texts(css(":nth-child({i + 1} of .berth) .sent-with")).join("")
+  })
+}

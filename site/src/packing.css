@@ -5,6 +5,7 @@
 .items {
   display: grid;
   grid-template: repeat(var(--rows), 2.3rem) / repeat(var(--columns), minmax(0, 1fr));
+  align-content: center;
   gap: 0.2rem;
   margin: 0;
   padding: 0.2rem;
@@ -41,7 +42,15 @@
 small { color: var(--muted-foreground); font-size: 0.7rem; white-space: nowrap }
 
 /* A basket's list lies under its button too, so that an item can be dropped on either. */
-.berth { display: grid; border-radius: 0.7rem; background: #c98d4e14 }
+.berth {
+  --dispatch-indent: 6rem;
+  display: grid;
+  /* Even a waiting basket has room for its cargo's lines, so that Push stays put when it goes. */
+  min-height: calc(var(--lines) * 1.25rem + 0.2rem + var(--dispatch-height));
+  border-radius: 0.7rem;
+  background: #c98d4e14;
+}
+
 .berth > *, .berth > .items { grid-area: 1 / 1 }
 .berth .items, .cargo { padding-left: 6rem }
 .packer:has(.items :global([aria-pressed="true"])) .choice { pointer-events: none }
@@ -73,6 +82,7 @@ small { color: var(--muted-foreground); font-size: 0.7rem; white-space: nowrap }
   gap: 0.1rem;
   min-height: calc(var(--rows) * 2.5rem + 0.2rem);
   padding-right: 0.3rem;
+  padding-block: 0.2rem var(--dispatch-height);
   pointer-events: none;
   font-size: 0.8rem;
   line-height: 1.15rem;

@@ -1,6 +1,7 @@
 // The shelf and the baskets of a puzzle that the player packs.
 import extra/sortable
 import ./controls { Standing }
+import ./dispatch { Dispatch }
 import ./game
 import ./picture/baskets { Basket, Goods, Sand }
 import ./rules/level { Item, Level, Order, Place }
@@ -30,6 +31,11 @@ fn parcels_in(level: Level, place: Place) -> List<Parcel> {
 
 fn rows_for(items: Size, across: Size) -> Size { max(1, items.ceil_div(across)) }
 
+// A basket that has gone lists each order on a line, and all its sand on one.
+fn cargo_lines(level: Level, basket: Size) -> Size {
+  max(1, level.contents(basket).size + min(1, level.sacks_in(basket)))
+}
+
 pub view Packer() {
   live level = game.round.level
 
@@ -58,7 +64,7 @@ pub view Packer() {
       <Items board={@board} index={0} label="the shelf" across={across_the_shelf}/>
     </div>
     for basket in 0..@level.baskets.size {
-      <div class="berth">
+      <div class="berth" style.--lines={cargo_lines(@level, basket)}>
         <Choice basket={basket}/>
         <Items
           board={@board}
@@ -67,6 +73,7 @@ pub view Packer() {
           across={across_a_basket}
         />
         if game.round.is_sent(basket) { <Cargo basket={basket}/> }
+        <Dispatch basket={basket}/>
       </div>
     }
   </div>
