@@ -1,3 +1,4 @@
+import widgets/tooltips { Tooltips }
 import ./controls { Baskets, Pusher, Retries, Winch }
 import ./game
 import ./help { HintButton, RulesButton }
@@ -57,5 +58,6 @@ view Page() {
         <Spyglass/>
       </div>
     </main>
+    <Tooltips/>
   </div>
 }

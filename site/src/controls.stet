@@ -1,6 +1,6 @@
 // The three steps of a turn: tighten, choose and push.
 import icons { Icon }
-import ./dispatch { Dispatch }
+import ./dispatch { Dispatch, choice_id }
 import ./game
 import ./keys
 import ./packing { Packer }
@@ -51,6 +51,7 @@ view Choice(basket: Size) {
   live contents = game.round.level.contents(basket)
 
   <button
+    id={choice_id(basket)}
     class="choice"
     aria-pressed={game.chosen == basket}
     disabled={game.round.is_sent(basket)}

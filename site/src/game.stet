@@ -124,6 +124,11 @@ pub fn take_back() {
   @attempt.take_back()
 }
 
+pub fn bring_back(basket: Size) {
+  @notice = none
+  @attempt.bring_back(basket)
+}
+
 task roll {
   run while @round.is_rolling()
 

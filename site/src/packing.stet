@@ -1,7 +1,7 @@
 // The shelf and the baskets of a puzzle that the player packs.
 import extra/sortable
 import ./controls { Standing }
-import ./dispatch { Dispatch }
+import ./dispatch { Dispatch, choice_id }
 import ./game
 import ./picture/baskets { Basket, Goods, Sand }
 import ./rules/level { Item, Level, Order, Place }
@@ -111,6 +111,7 @@ view Label(parcel: Parcel) {
 
 view Choice(basket: Size) {
   <button
+    id={choice_id(basket)}
     class="choice"
     aria-pressed={game.chosen == basket}
     disabled={game.round.is_sent(basket)}

@@ -6,10 +6,20 @@ import ./rules/round { Refusal, Round, basket_width, end_of_line }
 pub fn order_name(order: Order) -> Text { "{order.platform.villager.title}'s {order.good.label}" }
 
 // This suits the middle of a sentence.
-fn basket_name(level: Level, basket: Size) -> Text {
+pub fn basket_name(level: Level, basket: Size) -> Text {
   if not level.comes_packed { return "basket {basket + 1}" }
   contents = level.contents(basket)
   if contents.is_empty() { "the sandbag" } else { contents.map(order_name).join(" and ") }
+}
+
+// Warns of the baskets that would have to come back with this one.
+pub fn bringing_back(round: Round, basket: Size) -> Text {
+  turn = round.riders.find_where(rider => rider.basket == basket) else panic("it hasn't gone")
+  match round.riders.size - 1 - turn {
+    0 => "Bring back"
+    1 => "Bring back, with the basket sent after it"
+    later => "Bring back, with the {later} baskets sent after it"
+  }
 }
 
 // A basket can't be repacked once it has gone, so the last push's packing does for them all.
