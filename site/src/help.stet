@@ -52,6 +52,9 @@ pub view RulesButton() {
           "An order is delivered if the middle of its basket's tag is in the ring of the same color, once the last basket has settled."
         </li>
         <li>
+          "A sent basket's row shows its notch and strength. Its “Bring back” button, the curved arrow, returns it to try again, along with any sent after it. That counts as taking back."
+        </li>
+        <li>
           "A win earns an acorn. You get another for taking nothing back, and a third for playing without the spyglass, so switch that off before you pack or aim."
         </li>
       </ul>

@@ -68,6 +68,12 @@ test "a solution says how to pack every basket, and the rules explain packing" {
   )
 }
 
+test "the rules mention bringing a basket back" {
+  tab = open_tab("/")
+  tab.click("How to play")
+  expect tab.texts(css("dialog li")).count(rule => rule.contains("“Bring back” button")) == 1
+}
+
 test "the game's keys do nothing while the rules are open" {
   tab = open_tab("/")
   tab.click("How to play")
