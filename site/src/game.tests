@@ -150,11 +150,15 @@ type Step =
   | push_as_hinted
   | push_and_take_back
   | take_back
+  | bring_back(Shopping)
   | start_over
   | switch_spyglass
   | reload
   | push_and_reload
   | leave_and_return
+
+// These are in the order of puzzle 2's baskets.
+type Shopping = honey | bread
 
 type Steps = List<Step> where it.size <= 8
 
@@ -213,6 +217,13 @@ fn Model.take_back(edit self, is_rolling: Bool = false) {
   @has_taken_back = true
 }
 
+fn Model.bring_back(edit self, turn: Size) {
+  @last_try = play(puzzles[1].level, @sent[..turn + 1])
+  @aim = @sent[turn]
+  @sent.truncate(turn)
+  @has_taken_back = true
+}
+
 fn Model.start_over(edit self) {
   self = Model {
     has_spyglass: @has_spyglass,
@@ -263,6 +274,20 @@ fn take_step(tab: BrowserTab, edit model: Model, step: Step) {
     :take_back => {
       tab.press("z")
       model.take_back()
+    }
+    :bring_back(shopping) => {
+      button = if shopping == :honey {
+        "Bring back Fern's honey"
+      } else {
+        "Bring back Hazel's bread"
+      }
+
+      turn = model.sent.find_where(move => move.basket == Int(shopping))
+      expect tab.is_visible(button) == (turn is not none)
+      if turn is some(it) {
+        tab.click(button)
+        model.bring_back(it)
+      }
     }
     :start_over => {
       tab.press("r")
@@ -358,6 +383,13 @@ test "the page agrees with the model, whatever comes between a push and its take
   )
 
   compare_with_model(is_by_eye: true, [Step.push] + between + [:take_back])
+}
+
+test "the page agrees with the model on bringing back either basket of a won or a lost round" {
+  set_time_limit(120s)
+  last: List<Step> = each([:push_as_hinted], [:wind(3), :aim(20), :push])
+  back = Step.bring_back(each(Shopping.honey, Shopping.bread))
+  compare_with_model(is_by_eye: true, [Step.push_as_hinted] + last + [back, :reload])
 }
 
 test "the page agrees with the model on a trip so short that it ends before it's taken back" {
