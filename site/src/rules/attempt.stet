@@ -24,6 +24,16 @@ pub type Attempt {
   pub readonly effort: Effort = Effort { has_taken_back: false, has_peeked: false },
 }
   claim @moves.size == @round.riders.size
+  // Each basket on the cable has its own push noted. That's the one which its trip is run by, and
+  // it's never rewritten while the basket is out.
+  claim every i, move in @moves { move.basket == @round.riders[i].basket }
+  claim if @round.trip is some(trip) {
+    @moves[@moves.size - 1].tension == trip.run.cable.tension
+      and @moves[@moves.size - 1].push == trip.run.push
+  }
+  claim every method {
+    every i in 0..min(@moves.size, old @moves.size) { @moves[i] == (old @moves)[i] }
+  }
   // A take-back is noted just when a basket leaves the cable, and nothing that's noted is
   // forgotten.
   claim every method {
@@ -66,6 +76,14 @@ pub fn Attempt.move(edit self, item: Item, to: Place) {
 
 // Returns false if the push is refused. Otherwise the first basket that's left is chosen next.
 pub fn Attempt.send(edit self) -> Bool {
+  claim if result {
+    @round.is_rolling()
+      and old @chosen is some(sent)
+      and @sent_with(sent) is some(move)
+      and move.tension == old @round.tension
+      and move.push == old @push
+  }
+
   basket = @chosen else return false
   if not @round.send(basket, @push) { return false }
   @moves.push(Move {
@@ -88,6 +106,14 @@ pub fn Attempt.can_take_back(self) -> Bool { not @moves.is_empty() }
 // Restores the packing, the winch, the choice and the strength, so that the push can be tried with
 // one change.
 pub fn Attempt.take_back(edit self) {
+  claim if (old @moves).last() is some(undone) {
+    @moves.size == old @moves.size - 1
+      and not @round.is_rolling()
+      and @chosen == undone.basket
+      and @round.tension == undone.tension
+      and @push == undone.push
+  }
+
   move = @moves.pop() else return
   @last_try = if @round.is_rolling() { none } else { some(move) }
   @round = play(copy @round.level, @moves) else panic("these pushes have been made")
@@ -100,12 +126,48 @@ pub fn Attempt.take_back(edit self) {
 
 // Returns the push that a basket left the station with, or none if it's waiting.
 pub fn Attempt.sent_with(self, basket: Size) -> Move? {
+  claim (result is not none) == @round.is_sent(basket)
+  claim every i, rider in @round.riders {
+    if rider.basket == basket { result == @moves[i] }
+  }
+
   @moves.first_where(move => move.basket == basket)
 }
 
 // Baskets can't pass each other, so those that were sent after this one come back first.
 pub fn Attempt.bring_back(edit self, basket: Size) {
-  while @round.is_sent(basket) { @take_back() }
+  claim if old @sent_with(basket) is some(move) {
+    not @round.is_sent(basket)
+      and not @round.is_rolling()
+      and @chosen == basket
+      and @round.tension == move.tension
+      and @push == move.push
+      and @effort.has_taken_back
+  } else {
+    identical(self, old self)
+  }
+
+  // It takes no earlier basket with it, and leaves no later one out.
+  claim every i, rider in old @round.riders {
+    if rider.basket == basket { @round.riders.size == i }
+  }
+
+  turn = @moves.find_where(move => move.basket == basket) else return
+  while @moves.size > turn {
+    invariant turn <= @moves.size <= old @moves.size
+    invariant every i, move in @moves { move == (old @moves)[i] }
+    invariant @effort.has_taken_back
+      == (old @effort.has_taken_back or @moves.size < old @moves.size)
+    invariant if @moves.size == turn {
+      spec undone = (old @moves)[turn]
+      not @round.is_rolling()
+        and @chosen == basket
+        and @round.tension == undone.tension
+        and @push == undone.push
+    }
+
+    @take_back()
+  }
 }
 
 // Returns how the push that was taken back had ended, for someone who's aiming by eye.

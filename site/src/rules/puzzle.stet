@@ -15,6 +15,13 @@ pub data Puzzle { title: Text, story: Text, hint: Text, level: Level, solution: 
 
 // Returns the round that these moves lead to, or none if one of them is refused.
 pub fn play(level: Level, moves: [Move]) -> Round? {
+  claim if result is some(round) {
+    not round.is_rolling()
+      and round.level.baskets == level.baskets
+      and round.riders.size == moves.size
+      and every i, move in moves { round.riders[i].basket == move.basket }
+  }
+
   var played = Round(level, starting_tension)
   for move in moves { played = try move.made_in(played) }
 
