@@ -185,6 +185,18 @@ test "a market's round from before shows how its basket was sent, and that can b
   expect spots(tab) == [] and aim(tab) == ["notch 7", "strength 73", "Pip's carrots"]
 }
 
+// The game wrote this one too, with sand added between two pushes and a third taken back.
+test "a packed round from before shows each push, and can be brought back to its first packing" {
+  tab = open_quietly("/")
+  written = `{"choices":{"moves":[{"basket":0,"tension":14,"push":78,"packing":[2,1,0,null,null,null]},{"basket":1,"tension":10,"push":80,"packing":[2,1,0,1,1,1]}],"tension":20,"chosen":2,"push":1,"last_try":{"basket":2,"tension":20,"push":1,"packing":[2,1,0,1,1,1]},"effort":{"has_taken_back":true,"has_peeked":true},"packing":[2,1,0,1,1,1]}}`
+  tab.store(:local, "treetop-zip.round.puzzle-12", written)
+  tab.visit("/?puzzle=12")
+  expect spots(tab) == [3354, 2616]
+  expect pushes(tab) == ["notch 14, strength 78", "notch 10, strength 80", ""]
+  tab.click("Bring back basket 1")
+  expect spots(tab) == [] and weights(tab) == ["3 kg", "2 kg", "3 kg"]
+}
+
 // Returns how far Push is below the top of the panel, which scrolling doesn't change.
 fn place_of_push(tab: BrowserTab) -> F64 {
   tab.bounding_box("Push").y - tab.bounding_box(css(".panel")).y
