@@ -99,7 +99,7 @@ These hold for calls that don't overflow. That would take weights far beyond the
 - **A basket clamps on where it first stops:** at the first centimeter where it has no energy left,
   or else against the basket ahead or the bottom station. It never rolls backward, and never slides
   once it's clamped. This binds every method that changes a round, including any that's added later.
-  Taking back, reopening and starting over replace the whole round, and are only tested.
+  Taking or bringing back, reopening and starting over replace the whole round, and are only tested.
 - **The frame rate makes no difference.** However long each frame lasts, a trip ends, and ends where
   the forecast said. That the page keeps calling for frames is only tested.
 - **A delivery counts just when** every basket has been sent, none is rolling, and the order's
@@ -122,6 +122,13 @@ These hold for calls that don't overflow. That would take weights far beyond the
 - **A hanging basket never shortens the next one's run,** except by being in its way. A harder push
   never stops sooner, and tightening never lowers the cable.
 - **The winch is locked** while a basket rolls, and once the last has settled.
+- **Each basket on the cable has the notch and the strength noted that its trip was run by,** and
+  they're never rewritten while it's out. A waiting basket has none. That its row shows them, and
+  that they're the same after a reload, is only tested.
+- **Bringing a basket back** leaves just as many on the cable as were sent before it, with none
+  rolling. It chooses that basket, restores its notch and its strength, and notes a take-back. That
+  it restores the packing, leaves the earlier baskets at their spots and outlines the right try is
+  only tested.
 - **No acorn is earned without a win.** A win earns the first, the second just if no take-back was
   noted, and the third just if no look through the spyglass was. A take-back is noted just when a
   basket leaves the cable, and an open attempt never forgets either. Noting a look is only tested.
@@ -156,16 +163,17 @@ and weight too. No claim covers what the page draws.
   all 999 to a digest, and another opens one on the page. Each market's hint and spacing are tested.
 - **That a reopened round is the very one that was left,** on generated games of every puzzle and
   two markets, and that nothing done in one tab changes the round in another.
-- That taking back restores the packing, and that repacking leaves the last try where it was.
-  Generated games of puzzles 11 to 14 are compared with a plain model.
+- That taking or bringing back restores the packing, and that repacking leaves the last try where it
+  was. Generated games of puzzles 11 to 14 are compared with a plain model.
 - What the page shows and does: the drawing, the words, the spyglass, dragging, the keys, packing,
-  taking back, starting over and saving. Generated games of puzzle 2 are compared with a plain
-  model, and the drawn baskets are measured in Chromium, once they've stopped swinging.
+  taking and bringing back, starting over and saving. Generated games of puzzle 2 are compared with
+  a plain model, and the drawn baskets are measured in Chromium, once they've stopped swinging.
 - That the advice at a blocked station works, that a tap sends nothing on a small screen, that the
   control with the focus is in sight, that the picture and the news stay in sight with every control
   in the panel, and that no note starts while the sound is off.
 - That on a phone the trail's links are wide enough, the nameplates are high enough, and the cable
-  and the news stay in sight as you pack.
+  and the news stay in sight as you pack. So is that a row's numbers and button have room there, and
+  that Push stays put.
 
 Nothing checks how the notes sound, that none is played before the first click or key, how an
 outline's cross looks, or that a drag with another mouse button is ignored. Most of the first ten
@@ -183,6 +191,10 @@ noticed.
 - If a basket stops so near the station that the next has no room, you have to take it back, and
   perhaps those ahead of it too. The page says how many.
 
+One case in the ticket for "Bring back" differs from the game. Its case 6 has puzzle 6's bread too
+high once the sandbag is back at notch 7. It then hangs 103 cm from the middle of Otis's ring, and he
+reaches 115, so its row says "in reach". It's too high from notch 9 up.
+
 ## The code
 
 site/src/rules/ has the rules, with no vars or views. Read cable, run, level, round and attempt, in
@@ -190,13 +202,12 @@ that order. site/src/picture/ draws a round. In site/src/, game.stet holds the s
 progress.stet and settings.stet keep things in the browser, app.stet lays out the page, and the
 other files are its controls. Tests are beside what they test.
 
-It uses Stet's look, icons, dialog and shortcuts, and a board from extra/sortable for packing. The
-board can't be told of a refusal, so a screen reader hears that the item was dropped, and then from
-the news that it wasn't. These parts were left out:
+It uses Stet's look, icons, dialog, shortcuts and tooltips, and a board from extra/sortable for
+packing. The board can't be told of a refusal, so a screen reader hears that the item was dropped,
+and then from the news that it wasn't. These parts were left out:
 
 - extra/undo, since its steps can't be read out to be saved.
 - extra/data_table, since the baskets are buttons to choose from, and not a table.
 - extra/sortable's `dragging`, for the slingshot. It has a finger rest before it moves, where a
   slingshot has to answer at once.
-- widgets/toasts and tooltips, since news has a line of its own that stays, and the controls have
-  their names on them.
+- widgets/toasts, since news has a line of its own that stays.
