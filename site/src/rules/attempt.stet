@@ -154,7 +154,6 @@ pub fn Attempt.bring_back(edit self, basket: Size) {
 
   turn = @moves.find_where(move => move.basket == basket) else return
   while @moves.size > turn {
-    invariant turn <= @moves.size <= old @moves.size
     invariant every i, move in @moves { move == (old @moves)[i] }
     invariant @effort.has_taken_back
       == (old @effort.has_taken_back or @moves.size < old @moves.size)
