@@ -92,64 +92,78 @@ plays on to the same acorns.
 
 ### Proved
 
-These hold for calls that don't overflow. That would take weights far beyond the game's.
+Three limits apply to all of these rules.
 
-- **Baskets never pass or overlap each other,** even while one is rolling. That's in the rules'
-  centimeters. How wide they're drawn is only tested.
+- They're about the game's rules, in whole centimeters. That the page passes on what you do, keeps a
+  basket rolling, and draws and words the result rightly is only tested.
+- Taking or bringing back, reopening and starting over build the round anew. Baskets can't overlap
+  then either, but beyond what's said below, it's only tested that each earlier basket is back at
+  its spot, with its load, and that no item is lost or basket overfilled on the way.
+- They take the formulas for sag and energy, each villager's reach and each good's weight as
+  they're written. They leave out weights so far beyond the game's that a sum would overflow.
+
+The cable:
+
+- **Baskets never pass or overlap each other,** even while one is rolling.
 - **A basket clamps on where it first stops:** at the first centimeter where it has no energy left,
   or else against the basket ahead or the bottom station. It never rolls backward, and never slides
-  once it's clamped. This binds every method that changes a round, including any that's added later.
-  Taking or bringing back, reopening and starting over replace the whole round, and are only tested.
+  once it's clamped.
 - **The frame rate makes no difference.** However long each frame lasts, a trip ends, and ends where
-  the forecast said. That the page keeps calling for frames is only tested.
-- **A delivery counts just when** every basket has been sent, none is rolling, and the order's
-  basket is within reach of its platform, on the cable as it hangs with all of them. A miss is named
-  after the direction in which it's furthest out.
-- **Every item is in exactly one place, and at each push every order is in a basket.** No method of
-  a round adds, loses or readdresses an item, and no basket is on the cable twice. That no puzzle or
-  market lists the same shopping as two orders is only tested.
-- **No basket is ever packed over 10 kg.** That every puzzle and market starts within that is only
-  tested.
-- **A move is allowed just when** the puzzle doesn't come packed, nothing is rolling, it's between
-  the shelf and waiting baskets, and the item fits. It then moves that item alone, and otherwise
-  changes nothing. That the page asks for the move that you made is only tested.
-- **A sent basket keeps its contents and its weight, and repacking never moves a hanging basket,**
-  along the cable or down. That taking back a later basket leaves it so is only tested.
-- **Every basket weighs something:** its wicker, its sand and its own orders.
+  the spyglass said it would.
 - **Sending a basket lowers every earlier one,** unless it has no room to leave the station, and
   never lifts one. It deepens the sag everywhere between the stations, though that may be by less
-  than the whole centimeter that reach is judged in.
+  than a centimeter.
 - **A hanging basket never shortens the next one's run,** except by being in its way. A harder push
   never stops sooner, and tightening never lowers the cable.
 - **The winch is locked** while a basket rolls, and once the last has settled.
-- **Each basket on the cable has the notch and the strength noted that its trip was run by,** and
-  they're never rewritten while it's out. A waiting basket has none. That its row shows them, and
-  that they're the same after a reload, is only tested.
-- **Bringing a basket back** leaves just as many on the cable as were sent before it, with none
-  rolling. It chooses that basket, restores its notch and its strength, and notes a take-back. That
-  it restores the packing, leaves the earlier baskets at their spots and outlines the right try is
-  only tested.
-- **No acorn is earned without a win.** A win earns the first, the second just if no take-back was
-  noted, and the third just if no look through the spyglass was. A take-back is noted just when a
-  basket leaves the cable, and an open attempt never forgets either. Noting a look is only tested.
-- **An award never removes or swaps a saved acorn,** and adds just those that were earned, under the
-  one number that it's given. Nothing on the page writes to storage but an award, the settings, the
-  last market and the kept rounds, and a round's key always begins with "treetop-zip.round.". That
-  an award gets the right puzzle or market and round, and that the browser keeps the result, is only
-  tested. If what's saved can't be read, the next award starts afresh.
+- **A delivery counts just when** every basket has been sent, none is rolling, and the order's
+  basket is within reach of its platform, on the cable as it hangs with all of them. A miss is named
+  after the direction in which it's furthest out.
 
-The proofs take the formulas for the sag and the energy as they're written, and the tables of reach
-and weight too. No claim covers what the page draws.
+The baskets:
+
+- **Every item is in exactly one place, and at each push every order is in a basket.** Packing and
+  pushing never add, lose or readdress an item, and no basket is on the cable twice. That no puzzle
+  or market lists the same shopping as two orders is only tested.
+- **Packing never puts more than 10 kg in a basket.** That every puzzle and market starts within
+  that is only tested.
+- **An item can be moved just when** the puzzle doesn't come packed, nothing is rolling, the move is
+  between the shelf and waiting baskets, and the item fits. That item alone moves, and a refused
+  move changes nothing.
+- **A sent basket keeps its contents and its weight,** and repacking the others never moves it,
+  along the cable or down.
+- **Every basket weighs something:** its wicker, its sand and its own orders.
+- **The game remembers the notch and the strength that each basket on the cable was really sent
+  with,** and never changes them while it's out. That they're the same after a reload is only tested.
+- **Bringing a basket back** leaves just the baskets that were sent before it, with none rolling. It
+  chooses that basket, restores its notch and its strength, and counts as a take-back. That it
+  restores the packing and outlines the right try is only tested.
+
+The acorns:
+
+- **No acorn is earned without a win.** A win earns the first. It earns the second just if no
+  take-back has been counted, and the third just if no look through the spyglass has.
+- **A take-back is counted just when a basket leaves the cable.** Neither that nor a look is
+  forgotten while you stay in the round. That a look gets counted, and that both still count when
+  you leave and come back, is only tested.
+- **Adding a win's acorns to the saved ones never removes or swaps any,** and adds just those that
+  were earned, under one number. That it's the right puzzle's or market's number, and that the saved
+  acorns are read and written back rightly, is only tested. If they can't be read, the next win
+  starts afresh.
+- **The game saves nothing but acorns, settings, the last market and rounds,** and saving a round
+  never overwrites an acorn.
 
 ### Checked at run time
 
 - A market's solution is played each time that one is made, and the market is only shown if that
   wins. Nothing proves that the search ends, but a test makes all 999.
 - A kept round is played over again from its packings and pushes, and only reopens if that leads to
-  just what was kept. So it never reopens already won, or let off a take-back or a look that was
-  kept with it.
-- Where the prover can't show that a level's items name baskets that it has, that's checked as the
-  level is made or changed.
+  just what was kept. So it never reopens already won, and a take-back or a look that was kept with
+  it still counts.
+- Taking or bringing back plays the earlier pushes over again, and checks each time that they're
+  still allowed. If one weren't, you'd get an error, and no basket would come back.
+- An item is never put in a basket that its puzzle doesn't have. Where that isn't proved, it's
+  checked as the puzzle is made or repacked.
 
 ### Only tested
 
@@ -162,7 +176,8 @@ and weight too. No claim covers what the page draws.
 - **That a market's number always gives the same village,** since people share them. A test holds
   all 999 to a digest, and another opens one on the page. Each market's hint and spacing are tested.
 - **That a reopened round is the very one that was left,** on generated games of every puzzle and
-  two markets, and that nothing done in one tab changes the round in another.
+  two markets, and that nothing done in one tab changes the round in another. The tests miss a case
+  in which Back shows an older round, which REVIEWS.md describes.
 - That taking or bringing back restores the packing, and that repacking leaves the last try where it
   was. Generated games of puzzles 11 to 14 are compared with a plain model.
 - What the page shows and does: the drawing, the words, the spyglass, dragging, the keys, packing,
