@@ -1,7 +1,7 @@
-import test_tabs { css, wait }
+import test_tabs { BrowserTab, css, wait }
 import ./helpers {
-  aim, awards, launch, open_quietly, orders, places, saved_acorns, settle, spots, take_turn,
-  weights,
+  aim, awards, launch, open_quietly, orders, places, put, saved_acorns, settle, shelf, spots,
+  take_turn, weights,
 }
 
 with test_tabs
@@ -238,4 +238,103 @@ test "a kept round with an impossible packing opens afresh" {
   tab.store(:local, "treetop-zip.round.puzzle-11", before + packing + "}}")
   tab.reload()
   expect weights(tab) == expected
+}
+
+// A page in the back/forward cache stands still while later loads of the game are played. A test's
+// own Back always loads the page anew, so a hidden tab stands in for that one.
+fn while_cached(tab: BrowserTab, meanwhile: fn()) {
+  tab.fire_event(css("body"), "pagehide")
+  tab.hide()
+  meanwhile()
+  tab.show()
+  tab.fire_event(css("body"), "pageshow")
+}
+
+// These are for puzzle 11.
+type Deed = wind | aim | look | unpack | push_as_hinted | take_back | start_over | win
+
+fn carry_out(tab: BrowserTab, deed: Deed) {
+  match deed {
+    :wind => tab.press("up")
+    :aim => tab.press("right")
+    :look => for _ in 0..2 { tab.click("Spyglass") }
+    :unpack => if tab.is_visible("Move Fern's honey") {
+      put(tab, ["Fern's honey"], if shelf(tab).has("Fern's honey") { 2 } else { 0 })
+    }
+    :push_as_hinted => {
+      for item in shelf(tab) {
+        put(tab, [item], if item == "Otis's melon" { 1 } else { 2 })
+      }
+
+      if [("Basket 1", 10, 84), ("Basket 2", 13, 48)].get(spots(tab).size) is some(move) {
+        take_turn(tab, move.0, move.1, move.2)
+      }
+    }
+    :take_back => tab.press("z")
+    :start_over => tab.press("r")
+    :win => for _ in 0..2 { carry_out(tab, :push_as_hinted) }
+  }
+}
+
+fn on_show(tab: BrowserTab) -> List<Text> {
+  tab.texts(css("main")) + places(tab, ".rider") + places(tab, ".outline")
+}
+
+test "a cached page comes back with the round as it was last changed, and the same acorns to win" {
+  set_time_limit(120s)
+  key = "treetop-zip.round.puzzle-11"
+  first = open_quietly("/?puzzle=11")
+  first.click("Spyglass")
+  carry_out(first, each(Deed.wind, Deed.unpack, Deed.push_as_hinted, Deed.win))
+  deed = Deed.all[each(0..Deed.all.size)]
+  as_left = on_show(first)
+  var kept: Text? = none
+  while_cached(first, () => {
+    later = open_quietly("/?puzzle=11")
+    carry_out(later, deed)
+    later.close()
+    kept = first.stored(:local, key)
+  })
+
+  expect first.stored(:local, key) == kept
+  if kept is none and deed is not :start_over | :win {
+    expect on_show(first) == as_left
+    return
+  }
+
+  fresh = open_quietly("/?puzzle=11")
+  if fresh.is_checked("Spyglass") { fresh.click("Spyglass") }
+  expect on_show(first) == on_show(fresh)
+  for tab in [first, fresh] { carry_out(tab, :win) }
+  expect awards(first) == awards(fresh) and not awards(first).is_empty()
+}
+
+test "a cached page comes back with a trip as far on as it has since got" {
+  first = open_quietly("/")
+  launch(first, notch: 16, strength: 66)
+  var left_at = 0
+  while_cached(first, () => {
+    later = open_quietly("/")
+    wait(800ms)
+    left_at = spots(later)[0]
+    later.close()
+  })
+
+  expect 500 < left_at <= spots(first)[0] < 2185
+}
+
+test "a cached page comes back with a round that another tab changed before it was left" {
+  (first, second) = (open_quietly("/?puzzle=2"), open_quietly("/?puzzle=2"))
+  take_turn(first, "honey", notch: 11, strength: 44)
+  take_turn(second, "bread", notch: 12, strength: 72)
+  while_cached(first, () => {})
+  expect spots(first) == [2991]
+}
+
+test "a cached page keeps a round that the browser couldn't save" {
+  tab = open_quietly("/?puzzle=2")
+  tab.set_storage_full(true)
+  take_turn(tab, "bread", notch: 12, strength: 72)
+  while_cached(tab, () => {})
+  expect spots(tab) == [2991]
 }
