@@ -10,7 +10,7 @@ in Chromium.
 
     stet run --watch    # serves it at http://127.0.0.1:8080
     stet prove
-    stet test
+    stet test --scripts # the scripts in test/ need Python and Chromium
     stet release        # writes the site to site/dist
 
 ## How to play
@@ -76,8 +76,8 @@ shelf. The other puzzles and the markets come packed, and can't be repacked.
 ### Coming back to a round
 
 From its first push, or the first item moved, each puzzle's and each market's round is kept in the
-browser. A reload, a link, Back or a later visit reopens it as it was left, with its packing, and it
-plays on to the same acorns.
+browser. A reload, a link, Back, Forward or a later visit reopens it as you last changed it, with
+its packing, and it plays on to the same acorns.
 
 - A basket that was rolling goes on from where it was, and can only win once it has stopped.
 - A round that can still earn "Judged by eye" reopens with that tab's spyglass off. It stays off
@@ -87,6 +87,8 @@ plays on to the same acorns.
   that rolls on, or even wins, isn't a change, so it leaves another tab's later round alone.
 - A kept round that can't be read, or couldn't have been played, opens afresh. If the browser can't
   save a change, the game plays on, and that round next opens afresh.
+- Back or Forward may return to a page that the browser has kept open. That page is as you left it,
+  unless its round has since been kept, won or started over in another. Then it reopens the round.
 
 ## The rules
 
@@ -176,8 +178,8 @@ The acorns:
 - **That a market's number always gives the same village,** since people share them. A test holds
   all 999 to a digest, and another opens one on the page. Each market's hint and spacing are tested.
 - **That a reopened round is the very one that was left,** on generated games of every puzzle and
-  two markets, and that nothing done in one tab changes the round in another. The tests miss a case
-  in which Back shows an older round, which REVIEWS.md describes.
+  two markets, and that nothing done in one tab changes the round in another. So is that Back shows
+  the newest round, with the browser's back/forward cache on.
 - That taking or bringing back restores the packing, and that repacking leaves the last try where it
   was. Generated games of puzzles 11 to 14 are compared with a plain model.
 - What the page shows and does: the drawing, the words, the spyglass, dragging, the keys, packing,
@@ -215,7 +217,8 @@ reaches 115, so its row says "in reach". It's too high from notch 9 up.
 site/src/rules/ has the rules, with no vars or views. Read cable, run, level, round and attempt, in
 that order. site/src/picture/ draws a round. In site/src/, game.stet holds the state, rounds.stet,
 progress.stet and settings.stet keep things in the browser, app.stet lays out the page, and the
-other files are its controls. Tests are beside what they test.
+other files are its controls. Tests are beside what they test, but for the scripts in test/, which
+try the built site in ways that a page test can't.
 
 It uses Stet's look, icons, dialog, shortcuts and tooltips, and a board from extra/sortable for
 packing. The board can't be told of a refusal, so a screen reader hears that the item was dropped,

@@ -60,6 +60,21 @@ task follow_route {
 
   rounds.note_trip(@stop, @attempt)
   @stop = route.stop
+  reopen()
+}
+
+// Back or Forward can show a page just as it was left, though the game has since been played on.
+task catch_up_on_returning {
+  loop {
+    await Window.wait_for(["pageshow"])
+    if rounds.has_changed_elsewhere(@stop) {
+      @notice = none
+      reopen()
+    }
+  }
+}
+
+fn reopen() {
   @attempts += 1
   reopened = rounds.reopen(@stop, route.puzzle.level)
   if reopened is some(kept) and not kept.effort.has_peeked { settings.put_spyglass_away() }

@@ -277,7 +277,10 @@ fn carry_out(tab: BrowserTab, deed: Deed) {
 }
 
 fn on_show(tab: BrowserTab) -> List<Text> {
-  tab.texts(css("main")) + places(tab, ".rider") + places(tab, ".outline")
+  tab.texts(css(".news, h3, .item, .weight, .sent-with, .choice[aria-pressed=true], .forecast"))
+    + awards(tab)
+    + places(tab, ".rider")
+    + places(tab, ".outline")
 }
 
 test "a cached page comes back with the round as it was last changed, and the same acorns to win" {
@@ -288,16 +291,17 @@ test "a cached page comes back with the round as it was last changed, and the sa
   carry_out(first, each(Deed.wind, Deed.unpack, Deed.push_as_hinted, Deed.win))
   deed = Deed.all[each(0..Deed.all.size)]
   as_left = on_show(first)
-  var kept: Text? = none
+  var kept: Text? = none, has_ended = false
   while_cached(first, () => {
     later = open_quietly("/?puzzle=11")
     carry_out(later, deed)
+    has_ended = deed == :start_over or not awards(later).is_empty()
     later.close()
     kept = first.stored(:local, key)
   })
 
   expect first.stored(:local, key) == kept
-  if kept is none and deed is not :start_over | :win {
+  if kept is none and not has_ended {
     expect on_show(first) == as_left
     return
   }
