@@ -136,6 +136,17 @@ class Tab:
             self.mouse(deed, *place)
         self.draw()
 
+    def touch(self, *paths):
+        """Moves a finger along each path, which is a start and an end, and then lifts them all."""
+        for step in range(9):
+            fingers = [{"id": i, "x": x + (to_x - x) * step / 8, "y": y + (to_y - y) * step / 8}
+                       for i, ((x, y), (to_x, to_y)) in enumerate(paths)]
+            self.call("Input.dispatchTouchEvent", type="touchMove" if step else "touchStart",
+                      touchPoints=fingers)
+        time.sleep(0.1)  # A finger that rests first doesn't fling the page.
+        self.call("Input.dispatchTouchEvent", type="touchEnd", touchPoints=[])
+        self.draw()
+
     def aim(self, notch, strength):
         for slider, value in [("#tension", notch), ("#push", strength)]:
             self.each(slider, f"(it.value = {value}, "
