@@ -49,4 +49,35 @@ def a_swipe_moves_the_view_until_the_page_is_back_to_size(tab):
     expect(len(tab.spots()), 1)
 
 
-run(a_swipe_moves_the_view_until_the_page_is_back_to_size)
+def no_swipe_changes_the_game_even_for_a_moment(tab):
+    for scale in [1.05, 1.5, 3]:
+        open_phone(tab, "/?puzzle=3")
+        tab.call("Emulation.setPageScaleFactor", pageScaleFactor=scale)
+        tab.run("window.changes = 0; new MutationObserver(() => changes++).observe("
+                "document.querySelector('main'), {subtree: true, attributes: true, "
+                "childList: true, characterData: true})")
+        for target in [".spare", ".hooked", ".ring", ".sling"]:
+            for way in [(-18, 0), (-60, 0), (-40, 30), (-40, -30), (60, 0), (0, 40), (0, -40)]:
+                tab.each(target, "it.scrollIntoView({block: 'center', inline: 'center'})")
+                tab.draw()
+                swipe(tab, tab.middle(target), *way)
+                expect((scale, target, way, tab.run("changes")), (scale, target, way, 0))
+
+
+def a_tap_still_chooses_and_a_mouse_still_sends(tab):
+    open_phone(tab, "/?puzzle=3")
+    pinch(tab, 100, 170)
+    tap(tab, ".spare")
+    expect(tab.texts(".choice[aria-pressed=true] .order"), ["Sid's pumpkin"])
+    x, y = 220, tab.middle(".sling")[1]
+    for deed, across in [("mousePressed", 0), ("mouseMoved", -60), ("mouseReleased", -60)]:
+        tab.mouse(deed, x + across, y)
+    tab.draw()
+    expect(len(tab.spots()), 1)
+
+
+run(
+    a_swipe_moves_the_view_until_the_page_is_back_to_size,
+    no_swipe_changes_the_game_even_for_a_moment,
+    a_tap_still_chooses_and_a_mouse_still_sends,
+)
