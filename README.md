@@ -17,7 +17,9 @@ in Chromium.
 
 1. **Tighten the line.** A slack line hangs lower, and carries a basket further.
 2. **Choose a basket.** A heavy one makes a deeper dip, and gets less speed from the same push.
-3. **Give it a push,** with the button, or by dragging left on the picture and letting go.
+3. **Give it a push,** with the button, or by dragging left on the picture and letting go. While
+   the page is pinched larger, a finger's swipe on the picture moves the view, and never chooses,
+   aims or sends. The button, a tap on a waiting basket and a drag with the mouse still work.
 
 You win if, after the last basket has settled, each basket's tag is in the ring of the same color.
 The spyglass outlines where the next push will end, with a cross in its owner's color in place of
@@ -185,9 +187,10 @@ The acorns:
 - What the page shows and does: the drawing, the words, the spyglass, dragging, the keys, packing,
   taking and bringing back, starting over and saving. Generated games of puzzle 2 are compared with
   a plain model, and the drawn baskets are measured in Chromium, once they've stopped swinging.
-- That the advice at a blocked station works, that a tap sends nothing on a small screen, that the
-  control with the focus is in sight, that the picture and the news stay in sight with every control
-  in the panel, and that no note starts while the sound is off.
+- That the advice at a blocked station works, that a tap sends nothing on a small screen, that no
+  swipe changes the game while the page is pinched larger, that the control with the focus is in
+  sight, that the picture and the news stay in sight with every control in the panel, and that no
+  note starts while the sound is off.
 - That on a phone the trail's links are wide enough, the nameplates are high enough, and the cable
   and the news stay in sight as you pack. So is that a row's numbers and button have room there, and
   that Push stays put.

@@ -138,8 +138,8 @@ class Tab:
 
     def touch(self, *paths):
         """Moves a finger along each path, which is a start and an end, and then lifts them all."""
-        for step in range(9):
-            fingers = [{"id": i, "x": x + (to_x - x) * step / 8, "y": y + (to_y - y) * step / 8}
+        for step in range(5):
+            fingers = [{"id": i, "x": x + (to_x - x) * step / 4, "y": y + (to_y - y) * step / 4}
                        for i, ((x, y), (to_x, to_y)) in enumerate(paths)]
             self.call("Input.dispatchTouchEvent", type="touchMove" if step else "touchStart",
                       touchPoints=fingers)

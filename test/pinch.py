@@ -53,6 +53,7 @@ def no_swipe_changes_the_game_even_for_a_moment(tab):
     for scale in [1.05, 1.5, 3]:
         open_phone(tab, "/?puzzle=3")
         tab.call("Emulation.setPageScaleFactor", pageScaleFactor=scale)
+        tab.draw()
         tab.run("window.changes = 0; new MutationObserver(() => changes++).observe("
                 "document.querySelector('main'), {subtree: true, attributes: true, "
                 "childList: true, characterData: true})")

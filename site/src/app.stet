@@ -44,6 +44,7 @@ view Page() {
             round={game.round}
             chosen={game.chosen}
             ghost={game.outlined}
+            is_pinched={sling.is_pinched}
             on.choose={game.choose(value)}
           />
         </Sling>

@@ -45,7 +45,7 @@ pub view RulesButton() {
           "Each basket deepens the sag. That lowers the earlier ones, and lets the next run further."
         </li>
         <li>
-          "To push, use the button, or drag left anywhere on the picture and let go. Escape calls a drag off."
+          "To push, use the button, or drag left anywhere on the picture and let go. Escape calls a drag off. While the page is pinched larger, a finger's swipe only moves the view, so use the button."
         </li>
         <li>"You can work the winch between pushes, but it locks when you make the last one."</li>
         <li>

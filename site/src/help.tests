@@ -74,6 +74,12 @@ test "the rules mention bringing a basket back" {
   expect tab.texts(css("dialog li")).count(rule => rule.contains("“Bring back” button")) == 1
 }
 
+test "the rules say that a swipe doesn't push while the page is pinched larger" {
+  tab = open_tab("/")
+  tab.click("How to play")
+  expect tab.has_text(css("dialog"), "pinched larger, a finger's swipe only moves the view")
+}
+
 test "the game's keys do nothing while the rules are open" {
   tab = open_tab("/")
   tab.click("How to play")

@@ -1,5 +1,6 @@
 /* A finger can still scroll the page up and down, and zoom in on the picture. */
 .sling { position: relative; touch-action: pan-y pinch-zoom; user-select: none }
+.pinched { touch-action: manipulation }
 .ready { cursor: grab }
 .ready:active { cursor: grabbing }
 

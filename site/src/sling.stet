@@ -1,4 +1,5 @@
 // Pushing a basket by dragging back on the picture and letting go, as with a slingshot.
+import browser
 import ./game
 import ./picture/frame
 import ./rules/run { Push, gentlest, hardest }
@@ -14,6 +15,19 @@ data Point { x: F64, y: F64 }
 data Drag { pointer: Int, from: Point, to: Point, slack: F64, push_before: Push }
 
 var drag: Drag? = none
+
+// While the page is pinched larger, a finger's swipe is left to the browser, to move the view.
+pub var is_pinched = false
+
+task follow_pinch {
+  // Only fingers need this, and a page test that reads the viewport has to run in a real browser.
+  if window.navigator.max_touch_points == 0 { await Window.wait_for(["touchstart"]) }
+  viewport = window.visual_viewport else return
+  loop {
+    @is_pinched = viewport.scale > 1.001  // A browser's normal size may be off by a rounding.
+    _ = await viewport.next_resize()
+  }
+}
 
 fn units_per_pixel(event: PointerEvent) -> F64 { frame.width / event.width }
 
@@ -32,6 +46,7 @@ fn Drag.strength(self) -> Push? {
 
 fn begin(event: PointerEvent) {
   if event.button != 0 or @drag is not none or not game.can_send { return }
+  if event.touch and @is_pinched { return }
   at = locate(event)
   slack = max(least_slack, least_slack_pixels * units_per_pixel(event))
   @drag = Drag { pointer: event.id, from: at, to: at, slack, push_before: game.push }
@@ -76,6 +91,7 @@ pub view Sling(children: view()) {
   <div
     class="sling"
     class.ready={game.can_send}
+    class.pinched={@is_pinched}
     on.pointerdown={begin(event)}
     on.pointermove={follow(event)}
     on.pointerup={let_go(event)}

@@ -9,7 +9,7 @@ import ./frame
 import ./platforms { Deck, Planks, Ring }
 
 // `ghost` is another state of the same round, to be drawn in outline.
-pub view Scene(round: Round, chosen: Size?, ghost: Round?, on.choose: Size) {
+pub view Scene(round: Round, chosen: Size?, ghost: Round?, is_pinched: Bool, on.choose: Size) {
   live platforms = round.level.platforms()
 
   <svg viewBox="0 0 {frame.width} {frame.height}" role="img" aria-label="The cable and the village">
@@ -32,6 +32,7 @@ pub view Scene(round: Round, chosen: Size?, ghost: Round?, on.choose: Size) {
     <Waiting
       round={round}
       chosen={if chosen is some(basket) and round.can_send(basket) { chosen } else { none }}
+      is_pinched={is_pinched}
       on.choose={on.choose(value)}
     />
     if round.is_won() { <Confetti/> }
@@ -65,12 +66,14 @@ view Ghost(round: Round) {
 }
 
 // The chosen basket is hooked on the cable if it's free to go, and the rest hang under the station.
-view Waiting(round: Round, chosen: Size?, on.choose: Size) {
+// On a page that's pinched larger, a finger may only be moving the view, so it has to tap.
+view Waiting(round: Round, chosen: Size?, is_pinched: Bool, on.choose: Size) {
   for place, basket in round.waiting().filter(it => it != chosen) key basket {
     <g
       class="spare"
       transform="translate({24 + 36 * place} {frame.y(0) + 63.0}) scale(0.8)"
-      on.pointerdown={on.choose(basket)}
+      on.pointerdown={if not (is_pinched and event.touch) { on.choose(basket) }}
+      on.click={if is_pinched { on.choose(basket) }}
     >
       <Basket level={round.level} basket={basket}/>
     </g>
