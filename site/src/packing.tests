@@ -1,4 +1,4 @@
-import test_tabs { BrowserTab, css, open_blank_tab, wait }
+import test_tabs { BoundingBox, BrowserTab, css, open_blank_tab, wait }
 import ./helpers {
   awards, items_in, launch, list_in, news, open_quietly, orders, places, put, settle, shelf, spots,
   take_turn, weights,
@@ -182,6 +182,44 @@ test "the Push button stays under the pointer, so a double click doesn't take th
   before = tab.bounding_box("Push")
   tab.double_click("Push")
   expect (tab.bounding_box("Push").y - before.y).abs() < 1.0 and spots(tab).size == 1
+}
+
+const where_items_go = "Items go on a basket's row, or on the shelf."
+
+fn middle(box: BoundingBox) -> (F64, F64) { (box.x + box.width / 2.0, box.y + box.height / 2.0) }
+
+// Drags an item with the mouse to a point in the window, and lets go.
+fn drop_at(tab: BrowserTab, item: Str, point: (F64, F64)) {
+  tab.hover("Move {item}")
+  tab.pointer_down()
+  stage = tab.bounding_box(css(".stage"))
+  for short in [8.0, 0.0] {
+    tab.point_at(css(".stage"), point.0 - stage.x - short, point.1 - stage.y)
+  }
+
+  tab.pointer_up()
+  wait(500ms)
+}
+
+test "an item that's let go on the picture stays where it was, and the news says where items go" {
+  set_time_limit(120s)
+  (width, height) = each((1280, 900), (1920, 1080))
+  tab = open_quietly("/?puzzle=12")
+  tab.resize(width, height)
+  drop_at(tab, "Pip's eggs", middle(tab.bounding_boxes(css(".spare"))[1]))
+  expect shelf(tab).has("Pip's eggs") and weights(tab) == ["1 kg", "1 kg", "1 kg"]
+  expect news(tab).starts_with(where_items_go)
+  drop_at(tab, "Pip's eggs", middle(tab.bounding_boxes(css(".berth"))[1]))
+  expect weights(tab) == ["1 kg", "2 kg", "1 kg"] and news(tab).starts_with("Still to pack")
+  for box in [tab.bounding_boxes(css(".spare"))[2], tab.bounding_box(css(".sling"))] {
+    drop_at(tab, "Pip's eggs", middle(box))
+    expect items_in(tab, 2) == ["Pip's eggs"] and news(tab).starts_with(where_items_go)
+    tab.press("up")
+    expect news(tab).starts_with("Still to pack")
+  }
+
+  tab.reload()
+  expect items_in(tab, 2) == ["Pip's eggs"] and weights(tab) == ["1 kg", "2 kg", "1 kg"]
 }
 
 type Way = drag | click | finger | tap | keys
