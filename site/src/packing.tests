@@ -188,15 +188,18 @@ const where_items_go = "Items go on a basket's row, or on the shelf."
 
 fn middle(box: BoundingBox) -> (F64, F64) { (box.x + box.width / 2.0, box.y + box.height / 2.0) }
 
-// Drags an item with the mouse to a point in the window, and lets go.
-fn drop_at(tab: BrowserTab, item: Str, point: (F64, F64)) {
+// Drags an item with the mouse to a point in the window.
+fn hold_at(tab: BrowserTab, item: Str, point: (F64, F64)) {
   tab.hover("Move {item}")
   tab.pointer_down()
   stage = tab.bounding_box(css(".stage"))
   for short in [8.0, 0.0] {
     tab.point_at(css(".stage"), point.0 - stage.x - short, point.1 - stage.y)
   }
+}
 
+fn drop_at(tab: BrowserTab, item: Str, point: (F64, F64)) {
+  hold_at(tab, item, point)
   tab.pointer_up()
   wait(500ms)
 }
@@ -220,6 +223,57 @@ test "an item that's let go on the picture stays where it was, and the news says
 
   tab.reload()
   expect items_in(tab, 2) == ["Pip's eggs"] and weights(tab) == ["1 kg", "2 kg", "1 kg"]
+}
+
+test "an item that's let go on the picture costs no acorn, and leaves no round to come back to" {
+  tab = open_quietly("/?puzzle=11")
+  drop_at(tab, "Otis's melon", middle(tab.bounding_boxes(css(".spare"))[1]))
+  expect tab.stored(:local, "treetop-zip.round.puzzle-11") is none
+  tab.click("Spyglass")
+  put(tab, ["Otis's melon"], 1)
+  put(tab, ["Fern's honey", "Sid's apples"], 2)
+  take_turn(tab, "Basket 1", notch: 10, strength: 84)
+  take_turn(tab, "Basket 2", notch: 13, strength: 48)
+  expect awards(tab).size == 3
+}
+
+// Returns 0 if the eggs are on the shelf, or else their basket's number.
+fn place_of_eggs(tab: BrowserTab) -> Int { weights(tab).find("2 kg").map(row => row + 1) else 0 }
+
+// On an upright phone that has been scrolled, the picture hides the shelf and part of a row.
+test "wherever an item is let go, it lands in no basket but the one whose row is seen there" {
+  set_time_limit(120s)
+  (width, height, scrolled) = each((1280, 900, 0.0), (390, 800, 420.0), (844, 390, 330.0))
+  part = each(".berth", ".shelf, .stage, #push, #send")
+  tab = open_quietly("/?puzzle=12")
+  tab.set_reduced_motion(true)
+  tab.resize(width, height)
+  put(tab, ["Pip's eggs"], 2)
+  tab.scroll_by(css(".sling"), 0.0, scrolled + tab.bounding_box(css("html")).y)
+  wait(500ms)
+  points = tab.bounding_boxes(css(part)).flat_map(box => {
+    (x, y) = middle(box)
+    foot = box.y + box.height
+    [(x, y), (box.x + 9.0, box.y + 3.0), (box.x + box.width - 9.0, foot - 3.0), (x, foot + 2.5)]
+  })
+
+  for (x, y) in points.filter(point => 0.0 < point.1 < F64(height)) {
+    before = place_of_eggs(tab)
+    hold_at(tab, "Pip's eggs", (x, y))
+    pointer = BoundingBox { x, y, width: 0.1, height: 0.1 }
+    is_on_picture = tab.bounding_box(css(".stage")).overlaps(pointer)
+    row = tab.bounding_boxes(css(".shelf, .berth")).find_where(box => box.overlaps(pointer))
+    tab.pointer_up()
+    wait(100ms)
+    after = place_of_eggs(tab)
+    if is_on_picture {
+      expect after == before and news(tab).starts_with(where_items_go)
+    } else if row is some(place) {
+      expect after == place
+    } else {
+      expect after == before or after == 0
+    }
+  }
 }
 
 type Way = drag | click | finger | tap | keys
