@@ -67,6 +67,9 @@ shelf. The other puzzles and the markets come packed, and can't be repacked.
 - You move one item at a time, between the shelf and the waiting baskets, but not while one rolls.
   Drag it, or click or tap it and then its new place, or use Space and the arrow keys. Items are
   listed in one order, wherever in a basket you drop them.
+- A dragged item only goes in the basket whose row it's let go on. Anywhere on the picture it stays
+  where it was, which costs nothing, and the news says where items go until you next play. So it
+  does anywhere else off the rows, unless the shelf is nearest, which then takes it.
 - A basket holds at most 10 kg, besides its own 1 kg, and a sack weighs 3 kg. A move that would
   overfill one changes nothing and costs nothing, and the news says why until you next play.
 - While an order is on the shelf, nothing can be pushed, the spyglass shows no outline, and the news
@@ -187,6 +190,7 @@ The acorns:
 - What the page shows and does: the drawing, the words, the spyglass, dragging, the keys, packing,
   taking and bringing back, starting over and saving. Generated games of puzzle 2 are compared with
   a plain model, and the drawn baskets are measured in Chromium, once they've stopped swinging.
+- That a dragged item lands in no basket but the one that it's let go on.
 - That the advice at a blocked station works, that a tap sends nothing on a small screen, that no
   swipe changes the game while the page is pinched larger, that the control with the focus is in
   sight, that the picture and the news stay in sight with every control in the panel, and that no

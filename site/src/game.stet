@@ -129,6 +129,8 @@ pub fn move(item: Item, to: Place) {
   @attempt.move(item, to)
 }
 
+pub fn refuse_stray_drop() { @notice = words.stray_drop }
+
 pub fn send() {
   @notice = none
   if @attempt.send() { sound.zip(@push) }

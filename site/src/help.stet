@@ -61,7 +61,7 @@ pub view RulesButton() {
       <h3>"Packing"</h3>
       <ul>
         <li>
-          "In puzzles 11 to 14, you pack the baskets. Drag an item between the shelf and a waiting basket, or click or tap it and then its new place. With the keys, Tab to it, press Space, move it with the arrows, and press Space again."
+          "In puzzles 11 to 14, you pack the baskets. Drag an item between the shelf and a waiting basket's row, or click or tap it and then its new place. With the keys, Tab to it, press Space, move it with the arrows, and press Space again."
         </li>
         <li>
           "A basket holds up to {capacity} kg, besides its own 1 kg. A sack of sand weighs {sack_kilos} kg."

@@ -1,4 +1,5 @@
 // The shelf and the baskets of a puzzle that the player packs.
+import browser
 import extra/sortable
 import ./controls { Standing }
 import ./dispatch { Dispatch, choice_id }
@@ -50,21 +51,51 @@ pub view Packer() {
     }
   })
 
+  // This is the list that a dragged item was let go on. The board itself would take the nearest,
+  // however far off that is.
+  var landing: Size? = none
+
   live board = sortable.board(
     @lists,
     parcel => parcel.item,
     parcel => parcel.name(),
     flow: :across,
-    on.move: game.move(value.id, @places[value.to.list]),
+    on.move: game.move(value.id, @places[@landing else value.to.list]),
   )
+
+  fn let_go(x: F64, y: F64) {
+    move = @board.planned else return
+    if not @board.is_pressed { return }
+    seen = document.element_from_point(x, y)
+    @landing =
+      seen?.closest("[data-list]")?.get_attribute("data-list")?.to_int().map(it => Size(it))
+
+    // Near enough will do for the shelf, but not from the picture.
+    is_for_shelf = move.to.list == 0 and seen?.closest(".stage") is none
+    if @landing is none and not is_for_shelf {
+      @landing = move.from.list
+      game.refuse_stray_drop()
+    }
+  }
+
+  // Listening from the start, and in the capture phase, hears of a drop before the board does.
+  task hear_drops {
+    window.on_pointerup(event => let_go(event.client_x, event.client_y), capture: true)
+  }
+
+  task forget_last_drop {
+    run while @board.holding is not none
+
+    @landing = none
+  }
 
   <div class="packer" class.locked={game.round.is_rolling()}>
     <p class="caption"><b>"Shelf"</b>" Drag an item, or tap it and then a basket."</p>
-    <div class="shelf">
+    <div class="shelf" data-list="0">
       <Items board={@board} index={0} label="the shelf" across={across_the_shelf}/>
     </div>
     for basket in 0..@level.baskets.size {
-      <div class="berth" style.--lines={cargo_lines(@level, basket)}>
+      <div class="berth" data-list={basket + 1} style.--lines={cargo_lines(@level, basket)}>
         <Choice basket={basket}/>
         <Items
           board={@board}

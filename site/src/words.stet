@@ -84,6 +84,8 @@ pub fn refusal(level: Level, item: Item, why: Refusal) -> Text {
   }
 }
 
+pub const stray_drop = "Items go on a basket's row, or on the shelf."
+
 pub fn news(round: Round) -> Text {
   if round.is_won() { return "Everybody can reach their shopping!" }
   if round.is_over() {
