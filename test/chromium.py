@@ -7,10 +7,16 @@ import threading, time
 
 PATIENCE = 30  # seconds
 
-# Baskets roll three times as fast with this, and stop at the same spots.
+# Baskets roll three times as fast with this, and stop at the same spots. They stand still
+# while a script has `isPaused` set.
 HURRY = """{
   const request = requestAnimationFrame
-  requestAnimationFrame = draw => request(time => draw(time * 3))
+  let last = 0, clock = 0
+  requestAnimationFrame = draw => request(time => {
+    clock += window.isPaused ? 0 : (time - last) * 3
+    last = time
+    draw(clock)
+  })
 }"""
 
 

@@ -3,6 +3,8 @@
 import json
 from chromium import expect, run
 
+SEEN_IN_A_ROW = ".berth :not([aria-live], [aria-live] *, [role=status])"
+
 # This goes by the pixels on the screen. A word's background is the commonest color in its box, and
 # its ink is whichever stands out most from that.
 CONTRASTS = """async (png, target) => {
@@ -67,4 +69,36 @@ def the_chosen_row_can_be_read_and_told_apart(tab):
             tab.mouse("mouseMoved", 0, 0)
 
 
-run(the_chosen_row_can_be_read_and_told_apart)
+def every_word_in_a_row_can_be_read_at_every_stage(tab):
+    faint = []
+
+    def look(stage):
+        faint.extend((theme, number, stage, *it) for it in faint_words(tab, SEEN_IN_A_ROW))
+
+    packing = [("Otis's carrots", 1), ("Pip's eggs", 2), ("Hazel's bread", 3), ("sack 1", 1)]
+    for theme in ["dark", "light"]:
+        for number, loads in [(6, []), (12, packing)]:
+            open_in_theme(tab, f"/?puzzle={number}", theme)
+            for item, basket in loads:
+                tab.click(f'[aria-label="Move {item}"]')
+                tab.click(f'[aria-label="basket {basket}"]')
+            tab.click("#basket-0")
+            look("chosen, and under the mouse")
+            if loads:
+                tab.click("""[aria-label="Move Pip's eggs"]""")
+                look("an item in hand")
+                tab.click('[aria-label="basket 2"]')
+            tab.aim(1, 73)
+            tab.run("window.isPaused = true")
+            tab.click("#send")
+            expect(len(tab.texts(".rolling")), 1)
+            look("rolling")
+            tab.run("window.isPaused = false")
+            tab.settle()
+            tab.send(1, 1, 30)
+            look("two sent")
+            tab.click(".retries button:last-child")
+    expect(faint, [])
+
+
+run(the_chosen_row_can_be_read_and_told_apart, every_word_in_a_row_can_be_read_at_every_stage)
