@@ -191,6 +191,8 @@ The acorns:
   taking and bringing back, starting over and saving. Generated games of puzzle 2 are compared with
   a plain model, and the drawn baskets are measured in Chromium, once they've stopped swinging.
 - That a dragged item lands in no basket but the one that it's let go on.
+- That with forced colors every word in a basket's row has a contrast of at least 4.5 to 1, and the
+  chosen row looks different. That's measured in Chromium's own dark and light themes.
 - That the advice at a blocked station works, that a tap sends nothing on a small screen, that no
   swipe changes the game while the page is pinched larger, that the control with the focus is in
   sight, that the picture and the news stay in sight with every control in the panel, and that no

@@ -73,3 +73,17 @@ input[type="range"] { display: block; width: 100%; margin: 0 }
 .send { width: 100%; min-height: 2.75rem; margin-top: 0.5rem; font-size: 1.1rem; font-weight: 700 }
 [aria-disabled="true"] { opacity: 0.5 }
 .retries { display: grid; grid-template-columns: 1fr 1fr; gap: 0.4rem }
+
+/* Rows of both kinds use a contrast theme's own colors, and a thick edge shows the chosen one. */
+@media (forced-colors: active) {
+  .baskets :global(.choice[aria-pressed="true"]) {
+    forced-color-adjust: none;
+    border-color: Highlight;
+    background: ButtonFace;
+    color: ButtonText;
+    box-shadow: inset 0 0 0 2px Highlight;
+  }
+
+  .baskets :global(.choice:disabled) { color: CanvasText }
+  .baskets :global(.choice span) { color: inherit }
+}

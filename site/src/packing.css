@@ -16,6 +16,7 @@
 .items :global(li:not(.lifted)) { position: relative }
 .items :global(.lifted) { outline: 3px solid var(--primary) }
 .locked .items :global(li) { opacity: 0.5 }
+@media (forced-colors: active) { .locked .items :global(li) { opacity: 1 } }
 
 /* The whole of an item is its handle. */
 .items :global(li > button) { position: absolute; inset: 0; width: auto; height: auto; margin: 0; background: none }
