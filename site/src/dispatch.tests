@@ -242,3 +242,38 @@ test "on a phone either way up, a row's numbers and button have room, and Push s
     button.width >= 28.0 and button.height >= 28.0 and not taken.any(box => box.overlaps(button))
   })
 }
+
+fn scroll_down(tab: BrowserTab, pixels: F64) {
+  tab.scroll_by(css(".news"), 0.0, pixels)
+  wait(300ms)
+}
+
+// Returns the furthest that Push gets from its place in the window, until the basket stops.
+fn drift_of_push(tab: BrowserTab) -> F64 {
+  before = tab.bounding_box("Push")
+  tab.finger_down("Push", 40.0, 5.0)
+  tab.finger_up()
+  expect tab.count(css(".rolling")) == 1
+  var drift = 0.0
+  while tab.count(css(".rolling")) > 0 {
+    drift = max(drift, (tab.bounding_box("Push").y - before.y).abs())
+    wait(400ms)
+  }
+
+  drift
+}
+
+test "on a phone, Push stays under the finger when the page is scrolled to its foot" {
+  set_time_limit(120s)
+  (width, height) = each((390, 800), (844, 390))
+  tab = open_phone("/?puzzle=10", width, height)
+  take_turn(tab, "bread", notch: 13, strength: 79)
+  take_turn(tab, "melon", notch: 14, strength: 77)
+  take_turn(tab, "berries", notch: 4, strength: 34)
+  tab.click(css(".choice", showing: "honey"))
+  tab.type("Tighten the line", "20")
+  tab.type("Give it a push", "34")
+  scroll_down(tab, 2000.0)
+  expect drift_of_push(tab) <= 1.0
+  expect spots(tab) == [3432, 2638, 1861, 775]
+}
