@@ -3,6 +3,8 @@ import ./helpers {
   aim, awards, items_in, launch, news, open_quietly, orders, places, pushes, put, saved_acorns,
   settle, shelf, spots, take_turn, weights,
 }
+import ./rules/market
+import ./rules/village
 
 with test_tabs
 
@@ -248,15 +250,22 @@ fn scroll_down(tab: BrowserTab, pixels: F64) {
   wait(300ms)
 }
 
-// Returns the furthest that Push gets from its place in the window, until the basket stops.
+// Returns Push's place in the window, and how far it is from the page's top and from its foot.
+fn bearings(tab: BrowserTab) -> List<F64> {
+  (push, page) = (tab.bounding_box("Push"), tab.bounding_box(css(".page")))
+  [push.y, push.y - page.y, page.y + page.height - push.y]
+}
+
+// Returns the most that any of those changes, from a tap on Push until the basket stops. If none
+// does, Push stays put however far the page has been scrolled.
 fn drift_of_push(tab: BrowserTab) -> F64 {
-  before = tab.bounding_box("Push")
+  before = bearings(tab)
   tab.finger_down("Push", 40.0, 5.0)
   tab.finger_up()
   expect tab.count(css(".rolling")) == 1
   var drift = 0.0
   while tab.count(css(".rolling")) > 0 {
-    drift = max(drift, (tab.bounding_box("Push").y - before.y).abs())
+    for i, now in bearings(tab) { drift = max(drift, (now - before[i]).abs()) }
     wait(400ms)
   }
 
@@ -276,4 +285,37 @@ test "on a phone, Push stays under the finger when the page is scrolled to its f
   scroll_down(tab, 2000.0)
   expect drift_of_push(tab) <= 1.0
   expect spots(tab) == [3432, 2638, 1861, 775]
+}
+
+// The first address has a complaint in its news, and puzzle 11 is given a refusal in its own.
+test "on a phone, no push of any puzzle's solution moves Push, however long the words around it" {
+  set_time_limit(120s)
+  (width, height) = each((390, 800), (844, 390))
+  number = each(0..=16)
+  (address, puzzle) = match number {
+    0 => ("/?puzzle=99", village.puzzles[0])
+    15 => ("/?market=17", market.generate(17))
+    16 => ("/?market=999", market.generate(999))
+    else => ("/?puzzle={number}", village.puzzles[number - 1])
+  }
+
+  tab = open_phone(address, width, height)
+  for i, basket in puzzle.solution[0].packing else [] {
+    orders = puzzle.level.orders
+    item = orders.get(i).map(words.order_name) else "sack {i - orders.size + 1}"
+    if basket is some(index) { put(tab, [item], index + 1) }
+  }
+
+  for turn, move in puzzle.solution {
+    if number > 0 {
+      tab.click(css("#basket-{move.basket}"))
+      tab.type("Tighten the line", "{move.tension}")
+      tab.type("Give it a push", "{move.push}")
+    }
+
+    if number == 11 and turn == 0 { put(tab, ["Otis's melon"], 2) }
+    expect news(tab).starts_with("No room") == (number == 11 and turn == 0)
+    scroll_down(tab, 2000.0)
+    expect drift_of_push(tab) <= 1.0
+  }
 }
