@@ -57,7 +57,8 @@ and has a "Bring back" button. That works while a basket rolls, and after a win 
 - It counts as a take-back for the acorns, and the round is kept, even one that had been won.
 - With the spyglass off, the outline shows that basket as it hung when it stopped, before any later
   one lowered it. There's none if that basket was itself still rolling.
-- A row is as high before its basket goes as after, so Push stays put.
+- A row is as high before its basket goes as after, and the news and the forecast keep their room
+  while it rolls. So Push stays put from the tap until the basket stops, however far you've scrolled.
 
 ### Packing
 
@@ -199,7 +200,7 @@ The acorns:
   note starts while the sound is off.
 - That on a phone the trail's links are wide enough, the nameplates are high enough, and the cable
   and the news stay in sight as you pack. So is that a row's numbers and button have room there, and
-  that Push stays put.
+  that Push stays put in the window, through each puzzle's solution and two markets'.
 
 Nothing checks how the notes sound, that none is played before the first click or key, how an
 outline's cross looks, or that a drag with another mouse button is ignored. Most of the first ten

@@ -12,6 +12,7 @@ import ./settings
 import ./sling { Sling }
 import ./sound { SoundButton, Speaker, WebAudio }
 import ./spyglass { Spyglass }
+import ./steady { Steady }
 
 with Speaker = WebAudio {}
 
@@ -48,7 +49,7 @@ view Page() {
             on.choose={game.choose(value)}
           />
         </Sling>
-        <p class="news" role="status">{game.news}</p>
+        <p class="news" role="status"><Steady words={game.news}/></p>
       </div>
       <div class="panel">
         <Winch/>
