@@ -218,10 +218,6 @@ noticed.
 - If a basket stops so near the station that the next has no room, you have to take it back, and
   perhaps those ahead of it too. The page says how many.
 
-One case in the ticket for "Bring back" differs from the game. Its case 6 has puzzle 6's bread too
-high once the sandbag is back at notch 7. It then hangs 103 cm from the middle of Otis's ring, and he
-reaches 115, so its row says "in reach". It's too high from notch 9 up.
-
 ## The code
 
 site/src/rules/ has the rules, with no vars or views. Read cable, run, level, round and attempt, in
@@ -231,8 +227,9 @@ other files are its controls. Tests are beside what they test, but for the scrip
 try the built site in ways that a page test can't.
 
 It uses Stet's look, icons, dialog, shortcuts and tooltips, and a board from extra/sortable for
-packing. The board can't be told of a refusal, so a screen reader hears that the item was dropped,
-and then from the news that it wasn't. These parts were left out:
+packing. The board can't be told of a refusal, or of a drop that's off its lists. So it shows a gap in
+the nearest list, and a screen reader hears that the item was dropped, and then from the news that it
+wasn't. These parts were left out:
 
 - extra/undo, since its steps can't be read out to be saved.
 - extra/data_table, since the baskets are buttons to choose from, and not a table.

@@ -1,5 +1,8 @@
 # Reviews
 
+The four bugs below have since been fixed, and so has the swipe on a zoomed picture. The owner has
+left the other points as they are.
+
 ## 2027-01-09, at e5ea717
 
 One bug was found. "At 12/72" means at notch 12 with strength 72.

@@ -135,9 +135,6 @@ test "on a phone, each row has its own numbers, and a tap brings its basket back
   tab.tap("Bring back the sandbag")
   expect spots(tab) == [3208, 1896] and aim(tab) == ["notch 7", "strength 78", "Sandbag"]
   expect has_chosen_the_focus(tab)
-
-  // The ticket has both too high, as they are at the eggs' notch. At the sandbag's, the bread hangs
-  // 617 deep, which is 103 from the middle of Otis's ring, and he reaches 115.
   expect orders(tab) == ["Otis's bread in reach", "Hazel's eggs too high", "Sandbag"]
   tab.type("Tighten the line", "20")
   expect orders(tab) == ["Otis's bread too high", "Hazel's eggs too high", "Sandbag"]
