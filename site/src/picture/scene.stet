@@ -71,6 +71,7 @@ view Waiting(round: Round, chosen: Size?, is_pinched: Bool, on.choose: Size) {
   for place, basket in round.waiting().filter(it => it != chosen) key basket {
     <g
       class="spare"
+      role="presentation"
       transform="translate({24 + 36 * place} {frame.y(0) + 63.0}) scale(0.8)"
       on.pointerdown={if not (is_pinched and event.touch) { on.choose(basket) }}
       on.click={if is_pinched { on.choose(basket) }}
