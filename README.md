@@ -158,8 +158,8 @@ The acorns:
   were earned, under one number. That it's the right puzzle's or market's number, and that the saved
   acorns are read and written back rightly, is only tested. If they can't be read, the next win
   starts afresh.
-- **The game saves nothing but acorns, settings, the last market and rounds,** and saving a round
-  never overwrites an acorn.
+- **The game saves nothing but acorns, settings, the last market and rounds,** with a mark for
+  each round that has been won or dropped. Saving a round never overwrites an acorn.
 
 ### Checked at run time
 

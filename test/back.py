@@ -11,13 +11,17 @@ def open_first(tab, address):
     tab.run("window.isFirstLoad = true")
 
 
+def go(tab, step):
+    history = tab.call("Page.getNavigationHistory")
+    entry = history["entries"][history["currentIndex"] + step]
+    tab.call("Page.navigateToHistoryEntry", entryId=entry["id"])
+    tab.wait_until(f"location.href == '{entry['url']}'")
+
+
 def go_back_twice(tab):
-    """This only ends if the first page comes out of the cache, and isn't loaded anew."""
-    for steps_left in [1, 0]:
-        history = tab.call("Page.getNavigationHistory")
-        entry = history["entries"][history["currentIndex"] - 1]
-        tab.call("Page.navigateToHistoryEntry", entryId=entry["id"])
-        tab.wait_until(f"location.href == '{entry['url']}'" if steps_left else "window.isFirstLoad")
+    go(tab, -1)
+    go(tab, -1)
+    assert tab.run("window.isFirstLoad"), "the page was loaded anew, and not from the cache"
 
 
 def aim(tab):
@@ -92,10 +96,22 @@ def a_round_since_won_opens_afresh(tab):
     expect((tab.spots(), saved_acorns(tab)), ([], 3))
 
 
+def forward_shows_what_was_changed_after_back(tab):
+    open_first(tab, "/?puzzle=2")
+    tab.send(BREAD, 12, 72)
+    tab.visit("/?puzzle=2&again")
+    tab.run("window.isSecondLoad = true")
+    go(tab, -1)
+    tab.send(HONEY, 11, 30)
+    go(tab, 1)
+    expect((tab.run("window.isSecondLoad"), tab.spots()), (True, [2991, 739]))
+
+
 run(
     later_pushes_still_hang,
     a_later_take_back_still_counts,
     a_later_look_still_counts,
     a_round_since_started_over_opens_afresh,
     a_round_since_won_opens_afresh,
+    forward_shows_what_was_changed_after_back,
 )
