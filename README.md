@@ -58,7 +58,8 @@ and has a "Bring back" button. That works while a basket rolls, and after a win 
 - With the spyglass off, the outline shows that basket as it hung when it stopped, before any later
   one lowered it. There's none if that basket was itself still rolling.
 - A row is as high before its basket goes as after, and the news and the forecast keep their room
-  while it rolls. So Push stays put from the tap until the basket stops, however far you've scrolled.
+  while it rolls. So Push stays put from the tap until the basket stops, however far you've
+  scrolled.
 
 ### Packing
 
@@ -94,7 +95,8 @@ its packing, and it plays on to the same acorns.
 - A kept round that can't be read, or couldn't have been played, opens afresh. If the browser can't
   save a change, the game plays on, and that round next opens afresh.
 - Back or Forward may return to a page that the browser has kept open. That page is as you left it,
-  unless its round has since been kept, won or started over in another. Then it reopens the round.
+  even if nothing could be saved. But if its round has since been kept, won or started over in
+  another page, it reopens the round.
 
 ## The rules
 
@@ -227,9 +229,9 @@ other files are its controls. Tests are beside what they test, but for the scrip
 try the built site in ways that a page test can't.
 
 It uses Stet's look, icons, dialog, shortcuts and tooltips, and a board from extra/sortable for
-packing. The board can't be told of a refusal, or of a drop that's off its lists. So it shows a gap in
-the nearest list, and a screen reader hears that the item was dropped, and then from the news that it
-wasn't. These parts were left out:
+packing. The board can't be told of a refusal, or of a drop that's off its lists. So it shows a gap
+in the nearest list, and a screen reader hears that the item was dropped, and then from the news
+that it wasn't. These parts were left out:
 
 - extra/undo, since its steps can't be read out to be saved.
 - extra/data_table, since the baskets are buttons to choose from, and not a table.
