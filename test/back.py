@@ -25,7 +25,7 @@ def go_back_twice(tab):
 
 
 def aim(tab):
-    return tab.texts("h3 b") + tab.texts(".choice[aria-pressed=true] .order")
+    return tab.sliders() + tab.texts(".choice[aria-pressed=true] .order")
 
 
 def awards(tab):

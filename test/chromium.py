@@ -167,6 +167,10 @@ class Tab:
         self.click("#send")
         self.settle()
 
+    def sliders(self):
+        """Returns the notch and the strength, as the page words them."""
+        return self.texts("h3 b")
+
     def spots(self):
         """Returns how far each basket is from the top station, in centimeters."""
         return self.each(".rider", "Math.round((it.transform.baseVal[0].matrix.e - 150) * 5)")

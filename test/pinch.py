@@ -37,7 +37,7 @@ def a_swipe_moves_the_view_until_the_page_is_back_to_size(tab):
     open_phone(tab, "/?puzzle=2")
     expect(round(pinch(tab, 100, 170) * 2) / 2, 1.5)
     has_moved = swipe_left(tab) > 20
-    expect((has_moved, tab.spots(), tab.texts("h3 b")[1]), (True, [], "strength 40"))
+    expect((has_moved, tab.spots(), tab.sliders()[1]), (True, [], "strength 40"))
     tap(tab, "#send")
     tab.settle()
     expect(tab.spots(), [1294])

@@ -1,5 +1,7 @@
 import test_tabs { BoundingBox, BrowserTab, becomes_true, css, open_tab, wait }
-import ./helpers { launch, news, orders, places, put, settle, take_turn }
+import ./helpers {
+  choose, launch, news, open_quietly, orders, places, put, settle, sliders, take_turn,
+}
 
 with test_tabs
 
@@ -24,9 +26,8 @@ test "a pushed basket rolls, and clamps on in its own dip" {
 }
 
 test "a basket clamps on at the same spot on a slow screen and a fast one" {
-  tab = open_tab("/")
+  tab = open_quietly("/")
   tab.set_frame_rate(each(4, 30, 240))
-  tab.click("Turn sound off")
   take_turn(tab, "apples", notch: 5, strength: 40)
   expect places(tab, ".rider") == ["translate(405,229.8)"]
 }
@@ -35,7 +36,7 @@ test "a basket in the ring is delivered, but not before it has stopped" {
   tab = open_tab("/")
   expect tab.texts(css(".weight")) == ["5 kg"]
   launch(tab, notch: 16, strength: 66)
-  expect tab.texts(css("h3 b")) == ["notch 16", "strength 66"]
+  expect sliders(tab) == ["notch 16", "strength 66"]
   expect news(tab) == "There it goes…" and orders(tab) == ["Sid's apples"]
   expect tab.is_disabled("Tighten the line")
   settle(tab)
@@ -53,13 +54,6 @@ test "a miss says which way it missed, and the winch can't mend it afterward" {
   expect tab.count(css(".ring.filled")) == 0 and tab.count(css(".sad")) == 1
   expect tab.count(css(".standing")) == 1 and tab.count(css(".standing.good")) == 0
   expect tab.is_disabled("Tighten the line")
-}
-
-test "sound stays off after a reload" {
-  tab = open_tab("/")
-  tab.click("Turn sound off")
-  tab.reload()
-  expect tab.is_visible("Turn sound on")
 }
 
 // At notch 6 the sag is the bending moment over 20 kg. The bread, 3 kg, stops where
@@ -103,7 +97,9 @@ test "baskets that touch are drawn side by side, and so are their outlines" {
   tab = open_tab("/?puzzle={number}")
   tab.set_frame_rate(20)
   tab.set_reduced_motion(true)  // Otherwise a basket swings for a moment after it clamps on.
-  tab.click(css(".choice", showing: heaviest))  // A heavier one might not catch up with the first.
+
+  // A heavier one might not catch up with the first.
+  choose(tab, heaviest)
   for _ in 1..count {
     launch(tab, notch: 1, strength: 100)
     settle(tab)
@@ -148,8 +144,7 @@ test "each deck has its own name and wish, and each basket its own shopping" {
 }
 
 test "nobody celebrates before the last basket has settled, and leaves only fall for a win" {
-  tab = open_tab("/?puzzle=2")
-  tab.click("Turn sound off")
+  tab = open_quietly("/?puzzle=2")
   take_turn(tab, "bread", notch: 12, strength: 72)
   expect tab.count(css(".squirrel.hopeful")) == 1 and tab.count(css(".frog.waiting")) == 1
   (strength, happy, leaves) = each((44, 2, 36), (100, 1, 0))

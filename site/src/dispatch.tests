@@ -1,22 +1,13 @@
-import test_tabs { BrowserTab, css, open_blank_tab, wait }
+import test_tabs { BrowserTab, css, wait }
 import ./helpers {
-  aim, awards, items_in, launch, news, open_quietly, orders, places, pushes, put, saved_acorns,
-  settle, shelf, spots, take_turn, weights,
+  aim, aim_as_hinted, awards, choose, items_in, launch, news, open_phone, open_quietly, orders,
+  pack_as_hinted, places, pushes, put, saved_acorns, set_sliders, settle, shelf, spots, take_turn,
+  weights,
 }
 import ./rules/market
 import ./rules/village
 
 with test_tabs
-
-// The look has larger words on a touch screen.
-fn open_phone(address: Str, width: Int, height: Int) -> BrowserTab {
-  tab = open_blank_tab()
-  tab.add_touch_screen()
-  tab.set_frame_rate(20)
-  tab.resize(width, height)
-  tab.visit(address)
-  tab
-}
 
 fn buttons(tab: BrowserTab) -> Size { tab.count(css(".bring-back")) }
 
@@ -28,8 +19,7 @@ test "a row shows how its basket was sent, whatever is set afterward, until it's
   tab = open_quietly("/?puzzle=2")
   expect pushes(tab) == ["", ""] and buttons(tab) == 0
   take_turn(tab, "bread", notch: 12, strength: 72)
-  tab.type("Tighten the line", "3")
-  tab.type("Give it a push", "10")
+  set_sliders(tab, notch: 3, strength: 10)
   expect spots(tab) == [2991] and pushes(tab) == ["", "notch 12, strength 72"]
   tab.reload()
   expect pushes(tab) == ["", "notch 12, strength 72"] and buttons(tab) == 1
@@ -100,13 +90,13 @@ test "a basket comes back with the packing that there was at its push" {
   set_time_limit(120s)
   tab = send_two_of_ballast()
   put(tab, ["Hazel's bread"], 0)
-  (basket, expected, chosen, hanging): (Int, List<Text>, Text, List<Int>) = each(
+  (basket, expected, row, hanging): (Int, List<Text>, Text, List<Int>) = each(
     (2, ["notch 10", "strength 80"], "Basket 2 11 kg", [3354]),
     (1, ["notch 14", "strength 78"], "Basket 1 3 kg", []),
   )
 
   tab.click("Bring back basket {basket}")
-  expect aim(tab) == expected and tab.texts(css(".choice[aria-pressed=true] > span")) == [chosen]
+  expect aim(tab) == expected and tab.texts(css(".choice[aria-pressed=true] > span")) == [row]
   expect has_chosen_the_focus(tab) and spots(tab) == hanging
   expect items_in(tab, 3) == ["Hazel's bread"]
     and shelf(tab).size == if basket == 1 { 3 } else { 0 }
@@ -276,9 +266,8 @@ test "on a phone, Push stays under the finger when the page is scrolled to its f
   take_turn(tab, "bread", notch: 13, strength: 79)
   take_turn(tab, "melon", notch: 14, strength: 77)
   take_turn(tab, "berries", notch: 4, strength: 34)
-  tab.click(css(".choice", showing: "honey"))
-  tab.type("Tighten the line", "20")
-  tab.type("Give it a push", "34")
+  choose(tab, "honey")
+  set_sliders(tab, notch: 20, strength: 34)
   scroll_down(tab, 2000.0)
   expect drift_of_push(tab) <= 1.0
   expect spots(tab) == [3432, 2638, 1861, 775]
@@ -297,19 +286,9 @@ test "on a phone, no push of any puzzle's solution moves Push, however long the 
   }
 
   tab = open_phone(address, width, height)
-  for i, basket in puzzle.solution[0].packing else [] {
-    orders = puzzle.level.orders
-    item = orders.get(i).map(words.order_name) else "sack {i - orders.size + 1}"
-    if basket is some(index) { put(tab, [item], index + 1) }
-  }
-
+  pack_as_hinted(tab, puzzle)
   for turn, move in puzzle.solution {
-    if number > 0 {
-      tab.click(css("#basket-{move.basket}"))
-      tab.type("Tighten the line", "{move.tension}")
-      tab.type("Give it a push", "{move.push}")
-    }
-
+    if number > 0 { aim_as_hinted(tab, puzzle, move) }
     if number == 11 and turn == 0 { put(tab, ["Otis's melon"], 2) }
     expect news(tab).starts_with("No room") == (number == 11 and turn == 0)
     scroll_down(tab, 2000.0)

@@ -1,5 +1,7 @@
 import test_tabs { BrowserTab, css, open_tab, wait }
-import ./helpers { launch, news, orders, places, pushes, settle, take_turn }
+import ./helpers {
+  awards, chosen, launch, news, open_quietly, orders, places, pushes, settle, sliders, take_turn,
+}
 import ./picture/frame
 import ./rules/cable
 import ./rules/puzzle { Move, play }
@@ -45,10 +47,10 @@ test "taking a basket back restores the winch, the choice and the push" {
   take_turn(tab, "pumpkin", notch: 9, strength: 30)
   tab.type("Tighten the line", "20")
   tab.click("Take back")
-  expect tab.texts(css("h3 b")) == ["notch 9", "strength 30"] and tab.count(css(".rider")) == 1
-  expect tab.texts(css(".choice[aria-pressed=true] .order")) == ["Sid's pumpkin"]
+  expect sliders(tab) == ["notch 9", "strength 30"] and tab.count(css(".rider")) == 1
+  expect chosen(tab) == ["Sid's pumpkin"]
   tab.click("Take back")
-  expect tab.texts(css("h3 b")) == ["notch 3", "strength 68"] and tab.count(css(".rider")) == 0
+  expect sliders(tab) == ["notch 3", "strength 68"] and tab.count(css(".rider")) == 0
   expect tab.attribute("Take back", "aria-disabled") == "true"
 }
 
@@ -66,12 +68,11 @@ test "a basket that has gone can't be chosen again" {
   tab = open_tab("/?puzzle=2")
   take_turn(tab, "bread", notch: 12, strength: 72)
   expect tab.texts(css(".choice:disabled .order")) == ["Hazel's bread in reach"]
-  expect tab.texts(css(".choice[aria-pressed=true] .order")) == ["Fern's honey"]
+  expect chosen(tab) == ["Fern's honey"]
 }
 
 test "a trip that was out of sight goes on from where it was" {
-  tab = open_tab("/")
-  tab.click("Turn sound off")
+  tab = open_quietly("/")
   launch(tab, notch: 5, strength: 40)
   wait(200ms)
   tab.hide()
@@ -323,9 +324,7 @@ fn hung_places(played: Round, tension: Tension) -> List<Text> {
 }
 
 fn compare_with_model(is_by_eye: Bool, steps: List<Step>) {
-  tab = open_tab("/?puzzle=2")
-  tab.set_frame_rate(20)
-  tab.click("Turn sound off")  // Sound would move this test to a real browser, which is slower.
+  tab = open_quietly("/?puzzle=2")
   var model = Model {}
   if is_by_eye { take_step(tab, edit model, :switch_spyglass) }
 
@@ -341,10 +340,10 @@ fn compare_with_model(is_by_eye: Bool, steps: List<Step>) {
 
     outlines = model.outlined().map(ghost => hung_places(ghost, ghost.tension)) else []
     expect places(tab, ".outline") == outlines
-    expect tab.texts(css("h3 b"))[0] == "notch {model.aim.tension}"
+    expect sliders(tab)[0] == "notch {model.aim.tension}"
     if not played.is_won() { expect tab.value("Give it a push") == "{model.aim.push}" }
     expect tab.is_checked("Spyglass") == model.has_spyglass
-    expect tab.texts(css("li:has(.earned)")) == model.acorns()
+    expect awards(tab) == model.acorns()
     expect tab.count(css("nav .earned")) == model.saved.size
   }
 }

@@ -5,9 +5,7 @@ with test_tabs
 
 test "following the solution in the hint wins the puzzle" {
   set_time_limit(120s)
-  tab = open_tab("/?puzzle={each(1..=10)}")
-  tab.set_frame_rate(20)
-  tab.click("Turn sound off")  // Sound would move this test to a real browser, which is slower.
+  tab = open_quietly("/?puzzle={each(1..=10)}")
   tab.click("Hint")
   tab.click("Show me a whole solution")
   steps = tab.texts(css("ol li"))

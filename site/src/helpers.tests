@@ -1,4 +1,7 @@
-import test_tabs { BrowserTab, css, open_tab, wait }
+// The steps and the questions that the page tests share.
+import test_tabs { BrowserTab, css, open_blank_tab, open_tab, wait }
+import ./rules/puzzle { Move, Puzzle }
+import ./words
 
 // Sound would move a test to a real browser, and more frames would only make it slower.
 pub fn open_quietly(address: Str) -> BrowserTab {
@@ -8,10 +11,26 @@ pub fn open_quietly(address: Str) -> BrowserTab {
   tab
 }
 
-// Sets the winch and the push, and sends the chosen basket without waiting for it.
-pub fn launch(tab: BrowserTab, notch: Int, strength: Int) {
+// The look has larger words on a touch screen, which has to be there before the page loads.
+pub fn open_phone(address: Str, width: Int, height: Int, has_touch: Bool = true) -> BrowserTab {
+  tab = open_blank_tab()
+  if has_touch { tab.add_touch_screen() }
+  tab.set_frame_rate(20)
+  tab.resize(width, height)
+  tab.visit(address)
+  tab
+}
+
+pub fn choose(tab: BrowserTab, basket: Str) { tab.click(css(".choice", showing: basket)) }
+
+pub fn set_sliders(tab: BrowserTab, notch: Int, strength: Int) {
   tab.type("Tighten the line", "{notch}")
   tab.type("Give it a push", "{strength}")
+}
+
+// Sends the chosen basket, and doesn't wait for it.
+pub fn launch(tab: BrowserTab, notch: Int, strength: Int) {
+  set_sliders(tab, notch, strength)
   tab.click("Push")
 }
 
@@ -20,9 +39,39 @@ pub fn settle(tab: BrowserTab) {
 }
 
 pub fn take_turn(tab: BrowserTab, basket: Str, notch: Int, strength: Int) {
-  tab.click(css(".choice", showing: basket))
+  choose(tab, basket)
   launch(tab, notch, strength)
   settle(tab)
+}
+
+// Packs the baskets as the solution does, unless they come packed.
+pub fn pack_as_hinted(tab: BrowserTab, puzzle: Puzzle) {
+  wanted = puzzle.level.orders
+  for i, place in puzzle.solution[0].packing else [] {
+    item = wanted.get(i).map(words.order_name) else "sack {i - wanted.size + 1}"
+    if place is some(basket) { put(tab, [item], basket + 1) }
+  }
+}
+
+// Gets a move of the solution ready, and leaves Push to the caller.
+pub fn aim_as_hinted(tab: BrowserTab, puzzle: Puzzle, move: Move) {
+  name: Text = if puzzle.level.comes_packed {
+    puzzle.level.contents(move.basket).first().map(words.order_name) else "Sandbag"
+  } else {
+    "Basket {move.basket + 1}"
+  }
+
+  choose(tab, name)
+  set_sliders(tab, move.tension, move.push)
+}
+
+pub fn solve(tab: BrowserTab, puzzle: Puzzle) {
+  pack_as_hinted(tab, puzzle)
+  for move in puzzle.solution {
+    aim_as_hinted(tab, puzzle, move)
+    tab.click("Push")
+    settle(tab)
+  }
 }
 
 pub fn news(tab: BrowserTab) -> Text { tab.texts(css(".news")).join("") }
@@ -50,10 +99,13 @@ pub fn spots(tab: BrowserTab, of: Str = ".rider") -> List<Int> {
   })
 }
 
-// Returns the notch, the strength and the shopping in the chosen basket.
-pub fn aim(tab: BrowserTab) -> List<Text> {
-  tab.texts(css("h3 b")) + tab.texts(css(".choice[aria-pressed=true] .order"))
-}
+// Returns the notch and the strength. A win leaves only the notch.
+pub fn sliders(tab: BrowserTab) -> List<Text> { tab.texts(css("h3 b")) }
+
+// Returns the shopping in the chosen basket, if it came packed.
+pub fn chosen(tab: BrowserTab) -> List<Text> { tab.texts(css(".choice[aria-pressed=true] .order")) }
+
+pub fn aim(tab: BrowserTab) -> List<Text> { sliders(tab) + chosen(tab) }
 
 // Returns the target for the list of what's on the shelf, which is 0 here, or in a basket.
 pub fn list_in(basket: Int) -> Text {

@@ -1,5 +1,5 @@
 import test_tabs { css, open_tab, wait }
-import ./helpers { orders, settle }
+import ./helpers { orders, settle, sliders }
 
 with test_tabs
 
@@ -7,7 +7,7 @@ test "a puzzle can be won by the keys alone" {
   tab = open_tab("/?puzzle=2")
   for key in ["up", "up", "down", "b"] { tab.press(key) }
   for _ in 0..31 { tab.press("right") }
-  expect tab.texts(css("h3 b")) == ["notch 6", "strength 71"]
+  expect sliders(tab) == ["notch 6", "strength 71"]
   tab.press("p")
   settle(tab)
   for _ in 0..30 { tab.press("left") }
@@ -26,7 +26,7 @@ test "the winch stops at its ends, and is locked during a trip" {
   for _ in 0..6 { tab.press("down") }
   tab.press("p")
   tab.press("up")
-  expect tab.texts(css("h3 b"))[0] == "notch 1"
+  expect sliders(tab)[0] == "notch 1"
 }
 
 test "a held key sends one basket" {
@@ -40,7 +40,7 @@ test "a held key sends one basket" {
 test "a slider with the focus keeps its arrow keys" {
   tab = open_tab("/")
   tab.press_in("Tighten the line", "right")
-  expect tab.texts(css("h3 b")) == ["notch 6", "strength 40"]
+  expect sliders(tab) == ["notch 6", "strength 40"]
 }
 
 test "the picture that stays at the top of a narrow window doesn't hide the focused basket" {

@@ -1,7 +1,7 @@
-import test_tabs { BoundingBox, BrowserTab, css, open_blank_tab, wait }
+import test_tabs { BoundingBox, BrowserTab, css, wait }
 import ./helpers {
-  awards, items_in, launch, list_in, news, open_quietly, orders, places, put, settle, shelf, spots,
-  take_turn, weights,
+  awards, choose, items_in, launch, list_in, news, open_phone, open_quietly, orders, places, put,
+  settle, shelf, sliders, spots, take_turn, weights,
 }
 
 with test_tabs
@@ -90,7 +90,7 @@ test "sand can be added between pushes, and taking back returns it to the shelf"
   if each(false, true) {
     tab.click("Take back")
     expect spots(tab) == [] and shelf(tab) == ["Sand", "Sand", "Sand"]
-    expect tab.texts(css("h3 b")) == ["notch 14", "strength 78"]
+    expect sliders(tab) == ["notch 14", "strength 78"]
     expect tab.texts(css(".choice[aria-pressed=true] > span")) == ["Basket 1 3 kg"]
     expect tab.is_visible("Move Otis's carrots")
   } else {
@@ -177,7 +177,7 @@ test "the Push button stays under the pointer, so a double click doesn't take th
   tab = open_quietly("/?puzzle=12")
   put(tab, ["Pip's eggs", "sack 1", "sack 2", "sack 3"], 1)
   put(tab, ["Hazel's bread", "Otis's carrots"], 2)
-  tab.click(css(".choice", showing: each("Basket 1", "Basket 2", "Basket 3")))
+  choose(tab, each("Basket 1", "Basket 2", "Basket 3"))
   tab.hover("Push")
   before = tab.bounding_box("Push")
   tab.double_click("Push")
@@ -336,10 +336,7 @@ fn carry(tab: BrowserTab, way: Way, item: Str, basket: Int) {
 test "an item goes where it's put, by mouse, by touch or by keys, and nothing else changes" {
   set_time_limit(120s)
   way = Way.all[each(0..Way.all.size)]
-  tab = open_blank_tab()
-  if way is :finger | :tap { tab.add_touch_screen() }
-  tab.resize(390, 1100)
-  tab.visit("/?puzzle=14")
+  tab = open_phone("/?puzzle=14", 390, 1100, has_touch: way is :finger | :tap)
   for (item, basket, expected) in [
     ("Otis's eggs", 2, "1 2 1 1"),
     ("Otis's bread", 2, "1 4 1 1"),
@@ -352,7 +349,7 @@ test "an item goes where it's put, by mouse, by touch or by keys, and nothing el
     expect weights(tab).join(" ").replace(" kg", "") == expected
   }
 
-  expect tab.texts(css("h3 b")) == ["notch 5", "strength 40"]
+  expect sliders(tab) == ["notch 5", "strength 40"]
   expect tab.texts(css(".choice[aria-pressed=true] > span")) == ["Basket 1 4 kg"]
 }
 

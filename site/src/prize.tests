@@ -1,5 +1,5 @@
 import test_tabs { BrowserTab, css, open_tab, wait }
-import ./helpers { awards, launch, saved_acorns, settle, take_turn }
+import ./helpers { awards, launch, open_quietly, saved_acorns, set_sliders, settle, take_turn }
 
 with test_tabs
 
@@ -37,8 +37,7 @@ test "a look through the spyglass between pushes isn't by eye, but one after the
 
 test "a push that was aimed with the spyglass isn't by eye, even if it's off by then" {
   tab = open_tab("/")
-  tab.type("Tighten the line", "16")
-  tab.type("Give it a push", "66")
+  set_sliders(tab, notch: 16, strength: 66)
   tab.click("Spyglass")
   tab.click("Push")
   settle(tab)
@@ -47,8 +46,7 @@ test "a push that was aimed with the spyglass isn't by eye, even if it's off by 
 }
 
 test "the spyglass's opening view is free, but any other costs the acorn until you start over" {
-  tab = open_tab("/?puzzle=2")
-  tab.click("Turn sound off")  // Sound would move this test to a real browser, which is slower.
+  tab = open_quietly("/?puzzle=2")
   look = each("none", "winch", "basket", "strength", "check an aim")
   match look {
     "winch" => tab.press("up")
@@ -71,8 +69,7 @@ test "the spyglass's opening view is free, but any other costs the acorn until y
 }
 
 test "a look after the winch has been moved and put back isn't by eye" {
-  tab = open_tab("/")
-  tab.click("Turn sound off")
+  tab = open_quietly("/")
   tab.click("Spyglass")
   for key in ["up", "down"] { tab.press(key) }
   for _ in 0..2 { tab.click("Spyglass") }

@@ -1,7 +1,8 @@
 import test_tabs { BrowserTab, css, open_tab }
-import ./helpers { awards, news, open_quietly, orders, places, saved_acorns, spots, take_turn }
+import ./helpers {
+  awards, news, open_quietly, orders, places, saved_acorns, solve, spots, take_turn,
+}
 import ./rules/puzzle { Puzzle }
-import ./words
 
 with test_tabs
 
@@ -12,13 +13,6 @@ test "a market's address gives a friend the same village" {
   expect mine.texts(css("h2"))[0].starts_with("Market no. ")
   expect theirs.texts(css("h2")) == mine.texts(css("h2")) and orders(theirs) == orders(mine)
   expect places(theirs, "g:has(> .nameplate)") == places(mine, "g:has(> .nameplate)")
-}
-
-fn solve(tab: BrowserTab, made: Puzzle) {
-  for move in made.solution {
-    name = made.level.contents(move.basket).first().map(words.order_name) else "Sandbag"
-    take_turn(tab, name, move.tension, move.push)
-  }
 }
 
 // Market 3 shares its number with a puzzle.
@@ -109,8 +103,7 @@ test "a wrong address is reported over a kept round too, until the player plays 
 test "a puzzle that Back leads to looks as it does in a new tab, whatever was done in the last" {
   set_time_limit(120s)
   address = each("/?puzzle=10", "/?market=3")
-  tab = open_tab(address)
-  tab.click("Turn sound off")
+  tab = open_quietly(address)
   tab.click("Spyglass")
   tab.click("3. That sinking feeling")
   match each("aim", "take back", "hint") {

@@ -1,5 +1,5 @@
-import test_tabs { BrowserTab, css, open_blank_tab, open_tab, wait }
-import ./helpers { orders, settle }
+import test_tabs { BrowserTab, css, open_tab, wait }
+import ./helpers { chosen, open_phone, open_quietly, orders, settle, sliders }
 
 with test_tabs
 
@@ -16,7 +16,7 @@ fn pull_back(tab: BrowserTab) {
   point(tab, 501.2, 450.0)
 }
 
-fn strength(tab: BrowserTab) -> Text { tab.texts(css("h3 b"))[1] }
+fn strength(tab: BrowserTab) -> Text { sliders(tab)[1] }
 
 test "dragging back aims, and letting go pushes" {
   tab = open_tab("/")
@@ -79,15 +79,12 @@ test "clicking a spare basket chooses it, and sends nothing" {
   point(tab, 60.0, 215.0)
   tab.pointer_down()
   tab.pointer_up()
-  expect tab.texts(css(".choice[aria-pressed=true] .order")) == ["Otis's eggs"]
+  expect chosen(tab) == ["Otis's eggs"]
   expect tab.count(css(".rider")) == 0
 }
 
 test "a finger can push on a phone, where the page fits" {
-  tab = open_blank_tab()
-  tab.add_touch_screen()
-  tab.resize(360, 740)
-  tab.visit("/?puzzle=10")
+  tab = open_phone("/?puzzle=10", 360, 740)
   expect not tab.overflows_horizontally(css("html"))
   tab.finger_down(css(".sling"), 300.0, 150.0)
   for x in [280.0, 250.0, 220.0] { tab.finger_move(css(".sling"), x, 150.0) }
@@ -97,24 +94,18 @@ test "a finger can push on a phone, where the page fits" {
 }
 
 test "a tap on a spare basket that slips a little on a phone chooses it, and sends nothing" {
-  tab = open_blank_tab()
-  tab.add_touch_screen()
-  tab.resize(360, 740)
-  tab.visit("/?puzzle=3")
+  tab = open_phone("/?puzzle=3", 360, 740)
   tab.finger_down(css(".sling"), 21.0, 71.0)
   tab.finger_move(css(".sling"), 16.0, 71.0)
   tab.finger_up()
   expect tab.count(css(".rider")) == 0
-  expect tab.texts(css(".choice[aria-pressed=true] .order")) == ["Otis's eggs"]
+  expect chosen(tab) == ["Otis's eggs"]
 }
 
 // Phones count a touch that moves by up to about ten pixels as a tap.
 test "on a screen of any size, a tap sends nothing, and a pull runs from gentlest to hardest" {
   set_time_limit(120s)
-  tab = open_blank_tab()
-  tab.add_touch_screen()
-  tab.resize(each(320, 412, 700, 900, 1600), 900)
-  tab.visit("/?puzzle=3")
+  tab = open_phone("/?puzzle=3", each(320, 412, 700, 900, 1600), 900)
   for (across, down) in [(-10.0, 0.0), (-7.0, -7.0), (-7.0, 7.0), (10.0, 0.0)] {
     tab.finger_down(css(".sling"), 200.0, 100.0)
     tab.finger_move(css(".sling"), 200.0 + across, 100.0 + down)
@@ -146,9 +137,7 @@ test "starting over in the middle of the first drag ends the drag" {
 
 test "a drag that's overtaken by a push, a take-back or a new start changes nothing more" {
   set_time_limit(120s)
-  tab = open_tab("/?puzzle=3")
-  tab.set_frame_rate(20)
-  tab.click("Turn sound off")
+  tab = open_quietly("/?puzzle=3")
   (sent, key) = each((0, "p"), (0, "r"), (1, "p"), (1, "z"), (1, "r"))
   for _ in 0..sent { tab.press("p") }
   settle(tab)

@@ -12,9 +12,7 @@ test "a win has its sounds, unless they're turned off" with test_tabs, Speaker =
   tab = open_tab("/")
   (switches, notes) = each((0, 7), (1, 0), (2, 7))
   for label in ["Turn sound off", "Turn sound on"][..switches] { tab.click(label) }
-  tab.type("Tighten the line", "16")
-  tab.type("Give it a push", "66")
-  tab.click("Push")
+  launch(tab, notch: 16, strength: 66)
   settle(tab)
   expect tab.is_visible("All delivered!")
   expect Speaker.play.calls.size == notes
@@ -27,4 +25,11 @@ test "a reopened trip that ends before any click still wins, with the sound on" 
   tab = open_tab("/")
   settle(tab)
   expect tab.is_visible("All delivered!") and tab.is_visible("Turn sound off")
+}
+
+test "sound stays off after a reload" with test_tabs {
+  tab = open_tab("/")
+  tab.click("Turn sound off")
+  tab.reload()
+  expect tab.is_visible("Turn sound on")
 }

@@ -1,5 +1,5 @@
 import test_tabs { css, open_tab, wait }
-import ./helpers { open_quietly, orders, places, settle, take_turn }
+import ./helpers { choose, open_quietly, orders, places, set_sliders, settle, solve, take_turn }
 import ./rules/level
 import ./rules/village
 
@@ -9,9 +9,8 @@ test "the spyglass shows where every basket will really end up" {
   set_time_limit(120s)
   tab = open_tab("/?puzzle=3")
   take_turn(tab, "eggs", notch: 3, strength: 68)
-  tab.click(css(".choice", showing: "pumpkin"))
-  tab.type("Tighten the line", "6")
-  tab.type("Give it a push", "37")
+  choose(tab, "pumpkin")
+  set_sliders(tab, notch: 6, strength: 37)
   expect tab.texts(css(".forecast"))
     == ["After this push: Sid's pumpkin in reach, Otis's eggs in reach."]
   expect tab.count(css(".ring.promised")) == 2 and tab.count(css(".ring.filled")) == 0
@@ -39,8 +38,7 @@ test "with the spyglass off, only a try that was taken back is outlined" {
 }
 
 test "the outline of the last try is where it ended, even if the winch was worked afterward" {
-  tab = open_tab("/?puzzle=3")
-  tab.click("Turn sound off")
+  tab = open_quietly("/?puzzle=3")
   tab.click("Spyglass")
   take_turn(tab, "eggs", notch: 3, strength: 68)
   ended = places(tab, ".rider")
@@ -62,7 +60,7 @@ test "a basket that's taken back while it rolls leaves no outline, since it neve
 
 test "the forecast for a sandbag that goes first says so" {
   tab = open_tab("/?puzzle=6")
-  tab.click(css(".choice", showing: "Sandbag"))
+  choose(tab, "Sandbag")
   expect tab.texts(css(".forecast")) == ["After this push: only the sandbag on the line."]
 }
 
@@ -84,11 +82,7 @@ test "an outline says whose it is, and is drawn with no part of a real basket" {
   (number, is_by_eye) = (each(4, 10), each(false, true))
   made = village.puzzles[number - 1]
   tab = open_quietly("/?puzzle={number}")
-  for move in made.solution {
-    name = made.level.contents(move.basket).first().map(words.order_name) else "Sandbag"
-    take_turn(tab, name, move.tension, move.push)
-  }
-
+  solve(tab, made)
   if is_by_eye { tab.click("Spyglass") }
   tab.click("Take back")
   for i, move in made.solution {
