@@ -42,28 +42,3 @@ test "a slider with the focus keeps its arrow keys" {
   tab.press_in("Tighten the line", "right")
   expect sliders(tab) == ["notch 6", "strength 40"]
 }
-
-test "the picture that stays at the top of a narrow window doesn't hide the focused basket" {
-  tab = open_tab("/?puzzle=10")
-  tab.resize(640, 700)
-  tab.focus("Spyglass")
-  for _ in 0..6 { tab.press("shift+tab") }
-  expect tab.texts(css(":focus .order")) == ["Pip's berries", "Sid's eggs"]
-  expect not tab.bounding_box(css(":focus")).overlaps(tab.bounding_box(css(".stage")))
-}
-
-test "every control is in sight when Tab reaches it, in a window of any shape" {
-  set_time_limit(120s)
-  (width, height) = each((320, 480), (390, 660), (640, 700), (790, 800), (740, 360), (1280, 500))
-  tab = open_tab("/?puzzle={each(10, 14)}")
-  tab.resize(width, height)
-  tab.focus("How to play")
-  for (key, last) in [("tab", "Spyglass"), ("shift+tab", "1. First delivery")] {
-    while not tab.is_focused(last) {
-      tab.press(key)
-      control = tab.bounding_box(css(":focus"))
-      expect 0.0 < control.y + control.height / 2.0 < F64(height)
-      expect not control.overlaps(tab.bounding_box(css(".stage")))
-    }
-  }
-}

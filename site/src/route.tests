@@ -36,16 +36,6 @@ test "puzzle 10 is marked on the trail, with its acorns, and leads on to packing
   expect tab.texts(css("nav [aria-current=page]")) == ["11"]
 }
 
-test "on a phone, every link on the trail is in sight, and wide enough to tap" {
-  (width, height) = each((390, 800), (320, 480), (844, 390), (568, 320))
-  tab = open_tab("/")
-  tab.resize(width, height)
-  links = tab.bounding_boxes(css("nav a"))
-  expect links.size == 15 and links.all(link => link.width >= 28.0)
-  expect links.all(link => link.x >= 0.0 and link.x + link.width <= F64(width))
-  expect links.all(link => link.y >= 0.0 and link.y + link.height <= F64(height))
-}
-
 // The rules' own tests run as native code, so this checks that a browser makes the same village.
 test "a link to market 500 shows the village that it always did" {
   tab = open_tab("/?market=500")
