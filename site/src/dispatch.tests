@@ -1,11 +1,8 @@
 import test_tabs { BrowserTab, css, wait }
 import ./helpers {
-  aim, aim_as_hinted, awards, choose, items_in, launch, news, open_phone, open_quietly, orders,
-  pack_as_hinted, places, pushes, put, saved_acorns, set_sliders, settle, shelf, spots, take_turn,
-  weights,
+  aim, awards, items_in, launch, news, open_phone, open_quietly, orders, places, pushes, put,
+  saved_acorns, set_sliders, settle, shelf, spots, take_turn, weights,
 }
-import ./rules/market
-import ./rules/village
 
 with test_tabs
 
@@ -184,114 +181,4 @@ test "a packed round from before shows each push, and can be brought back to its
   expect pushes(tab) == ["notch 14, strength 78", "notch 10, strength 80", ""]
   tab.click("Bring back basket 1")
   expect spots(tab) == [] and weights(tab) == ["3 kg", "2 kg", "3 kg"]
-}
-
-// Returns how far Push is below the top of the panel, which scrolling doesn't change.
-fn place_of_push(tab: BrowserTab) -> F64 {
-  tab.bounding_box("Push").y - tab.bounding_box(css(".panel")).y
-}
-
-// Between them, these have a shared basket, a sandbag, an empty basket and rows of one to four
-// lines.
-test "on a phone either way up, a row's numbers and button have room, and Push stays put" {
-  set_time_limit(120s)
-  (width, height) = each((390, 800), (844, 390), (320, 568))
-  (number, loads): (Int, List<List<Str>>) = each(
-    (10, []),
-    (
-      14,
-      [
-        ["Fern's berries", "Hazel's apples"],
-        ["Otis's eggs", "Otis's bread", "Pip's cheese", "sack 1"],
-      ],
-    ),
-    (12, [["Otis's carrots"], ["Pip's eggs", "Hazel's bread", "sack 1"]]),
-  )
-
-  tab = open_phone("/?puzzle={number}", width, height)
-  for i, load in loads { put(tab, load, i + 1) }
-  before = place_of_push(tab)
-  rows = tab.count(css(".berth"))
-  for _ in 0..rows {
-    launch(tab, notch: 20, strength: 100)
-    expect (place_of_push(tab) - before).abs() < 0.5
-    settle(tab)
-    expect (place_of_push(tab) - before).abs() < 0.5
-  }
-
-  expect pushes(tab) == List.filled(rows, "notch 20, strength 100")
-  expect not tab.overflows_horizontally(css("html"))
-  words = tab.bounding_boxes(css(".order, .weight, .cargo > span, .choice svg"))
-  for numbers in tab.bounding_boxes(css(".sent-with")) {
-    expect numbers.height >= 12.0 and not words.any(box => box.overlaps(numbers))
-  }
-
-  taken = words + tab.bounding_boxes(css(".sent-with"))
-  expect buttons(tab) == rows and tab.bounding_boxes(css(".bring-back")).all(button => {
-    button.width >= 28.0 and button.height >= 28.0 and not taken.any(box => box.overlaps(button))
-  })
-}
-
-fn scroll_down(tab: BrowserTab, pixels: F64) {
-  tab.scroll_by(css(".news"), 0.0, pixels)
-  wait(300ms)
-}
-
-// Returns Push's place in the window, and how far it is from the page's top and from its foot.
-fn bearings(tab: BrowserTab) -> List<F64> {
-  (push, page) = (tab.bounding_box("Push"), tab.bounding_box(css(".page")))
-  [push.y, push.y - page.y, page.y + page.height - push.y]
-}
-
-// Returns the most that any of those changes, from a tap on Push until the basket stops. If none
-// does, Push stays put however far the page has been scrolled.
-fn drift_of_push(tab: BrowserTab) -> F64 {
-  before = bearings(tab)
-  tab.finger_down("Push", 40.0, 5.0)
-  tab.finger_up()
-  expect tab.count(css(".rolling")) == 1
-  var drift = 0.0
-  while tab.count(css(".rolling")) > 0 {
-    for i, now in bearings(tab) { drift = max(drift, (now - before[i]).abs()) }
-    wait(400ms)
-  }
-
-  drift
-}
-
-test "on a phone, Push stays under the finger when the page is scrolled to its foot" {
-  set_time_limit(120s)
-  (width, height) = each((390, 800), (844, 390))
-  tab = open_phone("/?puzzle=10", width, height)
-  take_turn(tab, "bread", notch: 13, strength: 79)
-  take_turn(tab, "melon", notch: 14, strength: 77)
-  take_turn(tab, "berries", notch: 4, strength: 34)
-  choose(tab, "honey")
-  set_sliders(tab, notch: 20, strength: 34)
-  scroll_down(tab, 2000.0)
-  expect drift_of_push(tab) <= 1.0
-  expect spots(tab) == [3432, 2638, 1861, 775]
-}
-
-// The first address has a complaint in its news, and puzzle 11 is given a refusal in its own.
-test "on a phone, no push of any puzzle's solution moves Push, however long the words around it" {
-  set_time_limit(120s)
-  (width, height) = each((390, 800), (844, 390))
-  number = each(0..=16)
-  (address, puzzle) = match number {
-    0 => ("/?puzzle=99", village.puzzles[0])
-    15 => ("/?market=17", market.generate(17))
-    16 => ("/?market=999", market.generate(999))
-    else => ("/?puzzle={number}", village.puzzles[number - 1])
-  }
-
-  tab = open_phone(address, width, height)
-  pack_as_hinted(tab, puzzle)
-  for turn, move in puzzle.solution {
-    if number > 0 { aim_as_hinted(tab, puzzle, move) }
-    if number == 11 and turn == 0 { put(tab, ["Otis's melon"], 2) }
-    expect news(tab).starts_with("No room") == (number == 11 and turn == 0)
-    scroll_down(tab, 2000.0)
-    expect drift_of_push(tab) <= 1.0
-  }
 }

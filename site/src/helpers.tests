@@ -120,6 +120,27 @@ pub fn put(tab: BrowserTab, items: [Str], basket: Int) {
   }
 }
 
+// A test that calls this runs once for each phone and puzzle. Between them, the puzzles have a
+// shared basket, a sandbag, an empty basket and rows of one to four lines.
+pub fn open_each_kind_of_row() -> BrowserTab {
+  (width, height) = each((390, 800), (844, 390), (320, 568))
+  (number, loads): (Int, List<List<Str>>) = each(
+    (10, []),
+    (
+      14,
+      [
+        ["Fern's berries", "Hazel's apples"],
+        ["Otis's eggs", "Otis's bread", "Pip's cheese", "sack 1"],
+      ],
+    ),
+    (12, [["Otis's carrots"], ["Pip's eggs", "Hazel's bread", "sack 1"]]),
+  )
+
+  tab = open_phone("/?puzzle={number}", width, height)
+  for i, load in loads { put(tab, load, i + 1) }
+  tab
+}
+
 pub fn shelf(tab: BrowserTab) -> List<Text> { tab.texts(css(".shelf .item")) }
 
 pub fn items_in(tab: BrowserTab, basket: Int) -> List<Text> {

@@ -1,6 +1,6 @@
-// What fits and stays in sight, in windows of every shape.
+// What fits and stays in sight, in windows of every shape. That Push stays put is in steady.tests.
 import test_tabs { BoundingBox, BrowserTab, becomes_true, css, open_tab, wait }
-import ./helpers { news, put }
+import ./helpers { launch, news, open_each_kind_of_row, pushes, put, settle }
 
 with test_tabs
 
@@ -142,4 +142,27 @@ test "on a phone, every link on the trail is in sight, and wide enough to tap" {
   expect links.size == 15 and links.all(link => link.width >= 28.0)
   expect links.all(link => link.x >= 0.0 and link.x + link.width <= F64(width))
   expect links.all(link => link.y >= 0.0 and link.y + link.height <= F64(height))
+}
+
+test "on a phone either way up, a row's numbers and button have room" {
+  set_time_limit(120s)
+  tab = open_each_kind_of_row()
+  rows = tab.count(css(".berth"))
+  for _ in 0..rows {
+    launch(tab, notch: 20, strength: 100)
+    settle(tab)
+  }
+
+  expect pushes(tab) == List.filled(rows, "notch 20, strength 100")
+  expect not tab.overflows_horizontally(css("html"))
+  words = tab.bounding_boxes(css(".order, .weight, .cargo > span, .choice svg"))
+  for numbers in tab.bounding_boxes(css(".sent-with")) {
+    expect numbers.height >= 12.0 and not words.any(box => box.overlaps(numbers))
+  }
+
+  taken = words + tab.bounding_boxes(css(".sent-with"))
+  buttons = tab.bounding_boxes(css(".bring-back"))
+  expect buttons.size == rows and buttons.all(button => {
+    button.width >= 28.0 and button.height >= 28.0 and not taken.any(box => box.overlaps(button))
+  })
 }

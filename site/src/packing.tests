@@ -1,7 +1,7 @@
 import test_tabs { BoundingBox, BrowserTab, css, wait }
 import ./helpers {
-  awards, choose, items_in, launch, list_in, news, open_phone, open_quietly, orders, places, put,
-  settle, shelf, sliders, spots, take_turn, weights,
+  awards, items_in, launch, list_in, news, open_phone, open_quietly, orders, places, put, settle,
+  shelf, sliders, spots, take_turn, weights,
 }
 
 with test_tabs
@@ -171,17 +171,6 @@ test "an item in hand goes with its basket, if that's pushed" {
   expect tab.count(css(".lifted")) == 0 and orders(tab)[0].starts_with("Otis's carrots")
   put(tab, ["sack 1"], 2)
   expect weights(tab) == ["3 kg", "5 kg", "3 kg"]
-}
-
-test "the Push button stays under the pointer, so a double click doesn't take the basket back" {
-  tab = open_quietly("/?puzzle=12")
-  put(tab, ["Pip's eggs", "sack 1", "sack 2", "sack 3"], 1)
-  put(tab, ["Hazel's bread", "Otis's carrots"], 2)
-  choose(tab, each("Basket 1", "Basket 2", "Basket 3"))
-  tab.hover("Push")
-  before = tab.bounding_box("Push")
-  tab.double_click("Push")
-  expect (tab.bounding_box("Push").y - before.y).abs() < 1.0 and spots(tab).size == 1
 }
 
 const where_items_go = "Items go on a basket's row, or on the shelf."
