@@ -73,6 +73,19 @@ test "bringing a basket back opens a won round again, and loses no acorn" {
   expect awards(tab) == ["Every order in reach"] and saved_acorns(tab, 1) == 2
 }
 
+test "the row of a packed basket that has gone lists its orders and its sand, or says it's empty" {
+  set_time_limit(120s)
+  tab = open_quietly("/?puzzle=14")
+  put(tab, ["Otis's eggs", "Otis's bread", "sack 1"], 1)
+  put(tab, ["Pip's cheese", "Fern's berries", "Hazel's apples"], 2)
+  take_turn(tab, "Basket 3", notch: 5, strength: 60)
+  take_turn(tab, "Basket 1", notch: 10, strength: 60)
+  expect spots(tab) == [2786, 1972] and weights(tab) == ["7 kg", "9 kg", "1 kg", "1 kg"]
+  expect [1, 3].map(row => tab.texts(css(":nth-child({row} of .berth) .cargo > span")))
+    == [["Otis's eggs too short", "Otis's bread too short", "1 sack of sand"], ["Empty"]]
+  expect pushes(tab) == ["notch 10, strength 60", "", "notch 5, strength 60", ""]
+}
+
 fn send_two_of_ballast() -> BrowserTab {
   tab = open_quietly("/?puzzle=12")
   for i, item in ["Otis's carrots", "Pip's eggs", "Hazel's bread"] { put(tab, [item], i + 1) }

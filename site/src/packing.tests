@@ -226,6 +226,22 @@ test "an item that's let go on the picture costs no acorn, and leaves no round t
   expect awards(tab).size == 3
 }
 
+test "off the rows, only the shelf takes a drop, and a refused drop doesn't upset the next click" {
+  set_time_limit(120s)
+  tab = open_quietly("/?puzzle=12")
+  tab.resize(1280, 900)
+  put(tab, ["Pip's eggs"], 2)
+  drop_at(tab, "Pip's eggs", middle(tab.bounding_box("Push")))
+  expect items_in(tab, 2) == ["Pip's eggs"] and spots(tab) == []
+  expect news(tab).starts_with(where_items_go)
+  drop_at(tab, "Pip's eggs", middle(tab.bounding_box(css("#tension"))))
+  expect shelf(tab).has("Pip's eggs") and sliders(tab)[0] == "notch 5"
+  drop_at(tab, "Pip's eggs", middle(tab.bounding_box(css(".sling"))))
+  expect shelf(tab).has("Pip's eggs") and news(tab).starts_with(where_items_go)
+  put(tab, ["Pip's eggs"], 3)
+  expect items_in(tab, 3) == ["Pip's eggs"] and news(tab).starts_with("Still to pack")
+}
+
 // Returns 0 if the eggs are on the shelf, or else their basket's number.
 fn place_of_eggs(tab: BrowserTab) -> Int { weights(tab).find("2 kg").map(row => row + 1) else 0 }
 

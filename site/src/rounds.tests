@@ -1,7 +1,7 @@
 import test_tabs { BrowserTab, css, wait }
 import ./helpers {
-  aim, awards, launch, open_quietly, orders, places, put, saved_acorns, settle, shelf, spots,
-  take_turn, weights,
+  aim, awards, launch, open_quietly, orders, places, put, saved_acorns, settle, shelf, sliders,
+  spots, take_turn, weights,
 }
 
 with test_tabs
@@ -221,6 +221,25 @@ test "acorns and a round from before packing are still there, and that round can
   expect tab.stored(:local, second_puzzle) == written
   take_turn(tab, "honey", notch: 11, strength: 44)
   expect saved_acorns(tab, 2) == 2
+}
+
+test "an item that's packed and put back has the round kept, with its notch and its look" {
+  tab = open_quietly("/?puzzle=11")
+  is_put_back = each(true, false)
+  if is_put_back {
+    for place in [1, 0] { put(tab, ["Otis's melon"], place) }
+  }
+
+  tab.press("up")
+  tab.click("Spyglass")
+  tab.reload()
+  expect sliders(tab)[0] == if is_put_back { "notch 6" } else { "notch 5" }
+  put(tab, ["Otis's melon"], 1)
+  put(tab, ["Fern's honey", "Sid's apples"], 2)
+  take_turn(tab, "Basket 1", notch: 10, strength: 84)
+  take_turn(tab, "Basket 2", notch: 13, strength: 48)
+  expect awards(tab)[..2] == ["Every order in reach", "No basket taken back"]
+  expect awards(tab).size == if is_put_back { 2 } else { 3 }
 }
 
 test "a kept round with an impossible packing opens afresh" {

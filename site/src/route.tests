@@ -1,6 +1,6 @@
 import test_tabs { BrowserTab, css, open_tab }
 import ./helpers {
-  awards, news, open_quietly, orders, places, saved_acorns, solve, spots, take_turn,
+  awards, choose, news, open_quietly, orders, places, saved_acorns, solve, spots, take_turn,
 }
 import ./rules/puzzle { Puzzle }
 
@@ -79,6 +79,38 @@ test "the news says if there's no such puzzle or market, and only then" {
     tab.back()
     expect news(tab) == preface + opening_news
   }
+}
+
+test "a market in the address comes before a puzzle, which opens if there's no such market" {
+  (address, title, preface) = each(
+    ("/?market=17&puzzle=3", "Market no. 17", ""),
+    ("/?market=17&puzzle=99", "Market no. 17", ""),
+    (
+      "/?market=0&puzzle=3",
+      "That sinking feeling",
+      "There's no such market, so this is puzzle 3. ",
+    ),
+    ("/?market=&puzzle=3", "That sinking feeling", ""),
+  )
+
+  tab = open_tab(address)
+  expect tab.texts(css("h2")) == [title] and news(tab) == preface + opening_news
+}
+
+test "a wrong address is still reported after the spyglass and the hint, but not after a deed" {
+  tab = open_quietly("/?puzzle=3")
+  take_turn(tab, "eggs", notch: 3, strength: 68)
+  tab.visit("/?market=0&puzzle=3")
+  expect spots(tab) == [3099]
+  for control in ["Spyglass", "Spyglass", "Hint", "Back to the cable"] { tab.click(control) }
+  expect news(tab).starts_with("There's no such market")
+  match each("choose", "next basket", "bring back") {
+    "choose" => choose(tab, "Sid's pumpkin")
+    "next basket" => tab.press("b")
+    else => tab.click("Bring back Otis's eggs")
+  }
+
+  expect not news(tab).contains("no such")
 }
 
 test "a wrong address is reported over a kept round too, until the player plays on" {

@@ -1,5 +1,5 @@
 import test_tabs { BrowserTab, css, open_tab, wait }
-import ./helpers { chosen, open_phone, open_quietly, orders, settle, sliders }
+import ./helpers { aim, chosen, open_phone, open_quietly, orders, pushes, settle, sliders, spots }
 
 with test_tabs
 
@@ -81,6 +81,19 @@ test "clicking a spare basket chooses it, and sends nothing" {
   tab.pointer_up()
   expect chosen(tab) == ["Otis's eggs"]
   expect tab.count(css(".rider")) == 0
+}
+
+// This pull is 30 across, and 14 + 58 × 2.8 long.
+test "one drag from a spare basket chooses it and sends it" {
+  tab = open_quietly("/?puzzle=3")
+  tab.resize(1280, 900)
+  point(tab, 60.0, 215.0)
+  tab.pointer_down()
+  for y in [215.0, 388.8] { point(tab, 30.0, y) }
+  expect aim(tab) == ["notch 5", "strength 58", "Otis's eggs"]
+  tab.pointer_up()
+  settle(tab)
+  expect pushes(tab) == ["", "", "notch 5, strength 58"] and spots(tab) == [2449]
 }
 
 test "a finger can push on a phone, where the page fits" {
