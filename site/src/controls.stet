@@ -1,14 +1,11 @@
 // The three steps of a turn: tighten, choose and push.
 import icons { Icon }
-import ./dispatch { Dispatch, choice_id }
 import ./game
 import ./keys
 import ./packing { Packer }
-import ./picture/baskets { Basket }
+import ./row { Row }
 import ./rules/cable { slackest, tightest }
-import ./rules/level { Order }
 import ./rules/run { gentlest, hardest }
-import ./words
 
 pub view Winch() {
   <section>
@@ -36,45 +33,13 @@ pub view Baskets() {
     </h3>
     <div class="baskets" role="group" aria-labelledby="baskets">
       if @comes_packed {
-        for basket in 0..game.round.level.baskets.size {
-          <div class="berth"><Choice basket={basket}/><Dispatch basket={basket}/></div>
-        }
+        for basket in 0..game.round.level.baskets.size { <Row basket={basket}/> }
       } else {
         // An item that's in hand doesn't carry over to another attempt.
         <Packer key={game.attempts}/>
       }
     </div>
   </section>
-}
-
-view Choice(basket: Size) {
-  live contents = game.round.level.contents(basket)
-
-  <button
-    id={choice_id(basket)}
-    class="choice"
-    aria-pressed={game.chosen == basket}
-    disabled={game.round.is_sent(basket)}
-    on.click={game.choose(basket)}
-  >
-    <svg viewBox="-28 -7 56 56" aria-hidden="true">
-      <Basket level={game.round.level} basket={basket}/>
-    </svg>
-    <span class="contents">
-      if @contents.is_empty() { <span class="order">"Sandbag"</span> }
-      for i, order in @contents key i { <Standing order={order}/> }
-    </span>
-    <span class="weight">"{game.round.level.weight(basket)} kg"</span>
-  </button>
-}
-
-pub view Standing(order: Order) {
-  <span class="order">
-    "{words.order_name(order)} "
-    if words.standing(game.round, order) is some(standing) {
-      <span class="standing" class.good={game.round.verdict(order) == :in_reach}>{standing}</span>
-    }
-  </span>
 }
 
 pub view Pusher() {

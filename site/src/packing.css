@@ -4,7 +4,7 @@
 
 .items {
   display: grid;
-  grid-template: repeat(var(--rows), 2.3rem) / repeat(var(--columns), minmax(0, 1fr));
+  grid-template: repeat(var(--item-lines), 2.3rem) / repeat(var(--columns), minmax(0, 1fr));
   align-content: center;
   gap: 0.2rem;
   margin: 0;
@@ -42,49 +42,5 @@
 @container (max-width: 5.1rem) { .parcel svg { display: none } }
 small { color: var(--muted-foreground); font-size: 0.7rem; white-space: nowrap }
 
-/* A basket's list lies under its button too, so that an item can be dropped on either. */
-.berth {
-  --dispatch-indent: 6rem;
-  display: grid;
-  /* Even a waiting basket has room for its cargo's lines, so that Push stays put when it goes. */
-  min-height: calc(var(--lines) * 1.25rem + 0.2rem + var(--dispatch-height));
-  border-radius: 0.7rem;
-  background: #c98d4e14;
-}
-
-.berth > *, .berth > .items { grid-area: 1 / 1 }
-.berth .items, .cargo { padding-left: 6rem }
-.packer:has(.items :global([aria-pressed="true"])) .choice { pointer-events: none }
-
-.choice {
-  z-index: 0;
-  order: 1;
-  gap: 0.25rem;
-  width: 5.8rem;
-  height: auto;
-  padding: 0.1rem 0.25rem;
-  font-size: 0.8rem;
-  line-height: 1.15rem;
-  text-align: start;
-}
-
-.choice svg { flex: none; width: 1.7rem; height: 2.3rem }
-.choice[aria-pressed="true"] {
-  background: color-mix(in srgb, var(--primary) 16%, var(--card));
-  box-shadow: inset 0 0 0 2px var(--primary);
-}
-
-.choice:disabled { background: none; opacity: 1 }
-.weight { display: block; color: var(--muted-foreground); font-variant-numeric: tabular-nums }
-
-.cargo {
-  display: grid;
-  align-content: center;
-  gap: 0.1rem;
-  min-height: calc(var(--rows) * 2.5rem + 0.2rem);
-  padding-right: 0.3rem;
-  padding-block: 0.2rem var(--dispatch-height);
-  pointer-events: none;
-  font-size: 0.8rem;
-  line-height: 1.15rem;
-}
+/* While an item is in hand, a click on a row is for its list, and mustn't choose its basket. */
+.packer:has(.items :global([aria-pressed="true"])) :global(.choice) { pointer-events: none }

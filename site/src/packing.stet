@@ -1,16 +1,14 @@
 // The shelf and the baskets of a puzzle that the player packs.
 import browser
 import extra/sortable
-import ./controls { Standing }
-import ./dispatch { Dispatch, choice_id }
 import ./game
-import ./picture/baskets { Basket, Goods, Sand }
+import ./picture/baskets { Goods, Sand }
+import ./row { Row }
 import ./rules/level { Item, Level, Order, Place }
 import ./words
 
-// A row has this many items.
+// The shelf has room for this many items side by side.
 const across_the_shelf = 3
-const across_a_basket = 2
 
 // This is an item as it's shown. A sack has no order.
 data Parcel { key item: Item, kilos: Int, order: Order? }
@@ -28,13 +26,6 @@ fn parcels_in(level: Level, place: Place) -> List<Parcel> {
     kilos: level.kilos_of(item),
     order: if item is :order(i) { some(level.orders[i]) } else { none },
   })
-}
-
-fn rows_for(items: Size, across: Size) -> Size { max(1, items.ceil_div(across)) }
-
-// A basket that has gone lists each order on a line, and all its sand on one.
-fn cargo_lines(level: Level, basket: Size) -> Size {
-  max(1, level.contents(basket).size + min(1, level.sacks_in(basket)))
 }
 
 pub view Packer() {
@@ -95,17 +86,14 @@ pub view Packer() {
       <Items board={@board} index={0} label="the shelf" across={across_the_shelf}/>
     </div>
     for basket in 0..@level.baskets.size {
-      <div class="berth" data-list={basket + 1} style.--lines={cargo_lines(@level, basket)}>
-        <Choice basket={basket}/>
+      <Row basket={basket} data-list={basket + 1}>
         <Items
           board={@board}
           index={basket + 1}
           label="basket {basket + 1}"
-          across={across_a_basket}
+          across={row.items_across}
         />
-        if game.round.is_sent(basket) { <Cargo basket={basket}/> }
-        <Dispatch basket={basket}/>
-      </div>
+      </Row>
     }
   </div>
 }
@@ -115,15 +103,15 @@ pub view Packer() {
 view Items(board: sortable.board<Parcel, Item>, index: Size, label: Str, across: Size) {
   live size = board.rows(index).size
   live has_guest = board.planned is some(move) and move.to.list == index and move.from.list != index
-  live rows = rows_for(@size, across)
+  live lines = row.lines_of_items(@size, across)
 
   <sortable.Column
     board={board}
     index={index}
     label={label}
     class="items"
-    style.--rows={@rows}
-    style.--columns={if @has_guest and @size == @rows * across { across + 1 } else { across }}
+    style.--item-lines={@lines}
+    style.--columns={if @has_guest and @size == @lines * across { across + 1 } else { across }}
   >
     view row(parcel) { <Label parcel={parcel}/> }
   </sortable.Column>
@@ -138,36 +126,4 @@ view Label(parcel: Parcel) {
       <span class="item">{parcel.label()}</span>"\u{a0}"<small>"{parcel.kilos} kg"</small>
     </span>
   </span>
-}
-
-view Choice(basket: Size) {
-  <button
-    id={choice_id(basket)}
-    class="choice"
-    aria-pressed={game.chosen == basket}
-    disabled={game.round.is_sent(basket)}
-    on.click={game.choose(basket)}
-  >
-    <svg viewBox="-23 -7 46 56" aria-hidden="true">
-      <Basket level={game.round.level} basket={basket}/>
-    </svg>
-    <span>
-      "Basket {basket + 1} "<span class="weight">"{game.round.level.weight(basket)} kg"</span>
-    </span>
-  </button>
-}
-
-// Lists what's in a basket that has gone. It's as high as its items were, so that Push stays put.
-view Cargo(basket: Size) {
-  live contents = game.round.level.contents(basket)
-  live sacks = game.round.level.sacks_in(basket)
-
-  <div class="cargo" style.--rows={rows_for(@contents.size + @sacks, across_a_basket)}>
-    for i, order in @contents key i { <Standing order={order}/> }
-    if @sacks > 0 {
-      <span>{words.sand(@sacks)}</span>
-    } else if @contents.is_empty() {
-      <span>"Empty"</span>
-    }
-  </div>
 }
