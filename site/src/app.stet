@@ -1,5 +1,6 @@
 import widgets/tooltips { Tooltips }
 import ./controls { Baskets, Pusher, Retries, Winch }
+import ./drop_zones
 import ./game
 import ./help { HintButton, RulesButton }
 import ./keys
@@ -39,7 +40,7 @@ view Page() {
         <RulesButton/>
         <p>{route.puzzle.story}</p>
       </div>
-      <div class="stage">
+      <div class="stage" data-drop-zone={drop_zones.mark(:picture)}>
         <Sling>
           <Scene
             round={game.round}

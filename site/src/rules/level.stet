@@ -111,6 +111,11 @@ pub fn Level.items(self) -> List<Item> {
   List.filled_by(@orders.size, i => Item.order(i)) + List.filled_by(@sacks.size, i => Item.sack(i))
 }
 
+// The shelf comes first.
+pub fn Level.places(self) -> List<Place> {
+  [none] + List.filled_by(@baskets.size, basket => some(basket))
+}
+
 pub fn Level.place_of(self, item: Item) -> Place {
   match item {
     :order(i) => @orders[i].basket
