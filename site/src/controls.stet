@@ -6,6 +6,7 @@ import ./packing { Packer }
 import ./row { Row }
 import ./rules/cable { slackest, tightest }
 import ./rules/run { gentlest, hardest }
+import ./session
 
 pub view Winch() {
   <section>
@@ -36,7 +37,7 @@ pub view Baskets() {
         for basket in 0..game.round.level.baskets.size { <Row basket={basket}/> }
       } else {
         // An item that's in hand doesn't carry over to another attempt.
-        <Packer key={game.attempts}/>
+        <Packer key={session.attempts}/>
       }
     </div>
   </section>

@@ -3,6 +3,7 @@ import browser
 import ./game
 import ./picture/frame
 import ./rules/run { Push, gentlest, hardest }
+import ./session
 
 // These are in the picture's units. A drag within the slack is just a click, and sends nothing.
 const least_slack = 14.0
@@ -75,7 +76,7 @@ pub fn cancel() {
 // A key can send a basket, take one back or start a new attempt in the middle of a drag. Letting go
 // mustn't then send another.
 task forget_stale_drag {
-  restart on game.round.riders.size, game.attempts
+  restart on game.round.riders.size, session.attempts
 
   @drag = none
 }
