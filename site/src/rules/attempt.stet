@@ -247,6 +247,9 @@ pub fn reopen(level: Level, kept: Kept) -> Attempt? {
   attempt.wind(choices.tension)
   if choices.chosen is some(basket) { attempt.choose(basket) }
   attempt.aim(choices.push)
+
+  // Neither of these is saved, since both follow from being kept. Where the player packs, nothing
+  // is kept until an item has left the shelf, though they may all be back there by now.
   attempt.has_begun = true
   attempt.has_moved_an_item = not level.comes_packed
   if choices.effort.has_taken_back { attempt.effort.has_taken_back = true }
