@@ -66,7 +66,7 @@ pub helper item_board() {
   }
 
   fn put_down(item: Item, nearest: Place) {
-    game.move(item, if @landing is :instead(place) { place } else { nearest })
+    game.put(item, if @landing is :instead(place) { place } else { nearest })
   }
 
   // An item goes where it's let go. Near enough will do for the shelf, but not from the picture.

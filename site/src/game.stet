@@ -51,10 +51,10 @@ pub fn wind(tension: Tension) {
 
 pub fn aim(strength: Push) { session.play(attempt => attempt.aim(strength)) }
 
-pub fn move(item: Item, to: Place) {
+pub fn put(item: Item, to: Place) {
   if @round.level.place_of(item) == to { return }
   refusal = @round.refusal(item, to)
-  session.play(attempt => attempt.move(item, to))
+  session.play(attempt => attempt.put(item, to))
   if refusal is some(why) { notice.show(words.refusal(@round.level, item, why)) }
 }
 

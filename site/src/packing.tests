@@ -359,7 +359,7 @@ test "an item goes where it's put, by mouse, by touch or by keys, and nothing el
 }
 
 // Only the eggs are drawn with an ellipse 5 wide, and they have two.
-test "the picture and the forecast show each basket's goods, sand and tags, after every move" {
+test "the picture and the forecast show each basket's goods, sand and tags, as items come and go" {
   set_time_limit(120s)
   tab = open_quietly("/?puzzle=14")
   expect tab.texts(css(".spare .numeral")) == ["1", "2", "3", "4"]

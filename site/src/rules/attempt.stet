@@ -20,7 +20,7 @@ pub type Attempt {
   last_try: Move? = none,
   // An attempt has still begun if the change that began it is undone.
   has_begun: Bool = false,
-  has_moved_an_item: Bool = false,
+  has_put_an_item: Bool = false,
   pub readonly effort: Effort = Effort { has_taken_back: false, has_peeked: false },
 }
   claim @moves.size == @round.riders.size
@@ -66,12 +66,12 @@ pub fn Attempt.aim(edit self, push: Push) {
   @push = push
 }
 
-pub fn Attempt.move(edit self, item: Item, to: Place) {
+pub fn Attempt.put(edit self, item: Item, to: Place) {
   from = @round.level.place_of(item)
-  @round.move(item, to)
+  @round.put(item, to)
   if @round.level.place_of(item) == from { return }
   @has_begun = true
-  @has_moved_an_item = true
+  @has_put_an_item = true
 }
 
 // Returns false if the push is refused. Otherwise the first basket that's left is chosen next.
@@ -215,9 +215,9 @@ pub fn Attempt.choices(self) -> Choices {
 pub fn Attempt.kept(self) -> Kept? {
   claim (result is none)
     == (@round.is_won()
-      or (@round.riders.is_empty() and not @effort.has_taken_back and not @has_moved_an_item))
+      or (@round.riders.is_empty() and not @effort.has_taken_back and not @has_put_an_item))
 
-  is_under_way = @has_moved_an_item or not @moves.is_empty() or @effort.has_taken_back
+  is_under_way = @has_put_an_item or not @moves.is_empty() or @effort.has_taken_back
   if @round.is_won() or not is_under_way { return none }
   Kept {
     choices: @choices(),
@@ -251,7 +251,7 @@ pub fn reopen(level: Level, kept: Kept) -> Attempt? {
   // Neither of these is saved, since both follow from being kept. Where the player packs, nothing
   // is kept until an item has left the shelf, though they may all be back there by now.
   attempt.has_begun = true
-  attempt.has_moved_an_item = not level.comes_packed
+  attempt.has_put_an_item = not level.comes_packed
   if choices.effort.has_taken_back { attempt.effort.has_taken_back = true }
   attempt.effort.has_peeked = choices.effort.has_peeked
   if attempt.kept() == kept { attempt } else { none }

@@ -7,7 +7,7 @@ type Step =
   | choose(Basket)
   | wind(Tension)
   | aim(Push)
-  | move(item: u8, to: Basket?)
+  | put(item: u8, to: Basket?)
   | pack_as_hinted
   | send
   | send_as_hinted
@@ -28,7 +28,7 @@ fn puzzle_at(venue: Venue) -> puzzle.Puzzle {
 
 fn pack_as_hinted(edit attempt: Attempt, solution: [Move]) {
   packing = solution[0].packing else return
-  for i, item in attempt.round.level.items() { attempt.move(item, packing[i]) }
+  for i, item in attempt.round.level.items() { attempt.put(item, packing[i]) }
 }
 
 fn take_step(edit attempt: Attempt, solution: [Move], step: Step) {
@@ -36,9 +36,9 @@ fn take_step(edit attempt: Attempt, solution: [Move], step: Step) {
     :choose(basket) => attempt.choose(basket)
     :wind(tension) => attempt.wind(tension)
     :aim(push) => attempt.aim(push)
-    :move(item, to) => {
+    :put(item, to) => {
       items = attempt.round.level.items()
-      attempt.move(items[item % items.size], to)
+      attempt.put(items[item % items.size], to)
     }
     :pack_as_hinted => pack_as_hinted(edit attempt, solution)
     :send => _ = attempt.send()
@@ -60,7 +60,7 @@ fn read_back(attempt: Attempt) -> Attempt? {
 }
 
 // This compares whole attempts, so it also covers a field that's added later.
-test "from its first push or move until it's won, an attempt reopens as the very same" (
+test "from its first push or packed item until it's won, an attempt reopens as the very same" (
   venue: Venue,
   steps: List<Step>,
 ) {
@@ -201,8 +201,8 @@ const heavy = Level {
 
 fn packed_heavily() -> Attempt {
   var attempt = Attempt(heavy)
-  attempt.move(:order(0), 0)
-  attempt.move(:order(1), 1)
+  attempt.put(:order(0), 0)
+  attempt.put(:order(1), 1)
   attempt
 }
 
@@ -212,12 +212,12 @@ test "taking back restores the packing, and the last try is as it was, however i
   expect attempt.send()
   attempt.round.roll(span)
   ended = copy attempt.round
-  attempt.move(:sack(0), 1)
+  attempt.put(:sack(0), 1)
   attempt.take_back()
   expect attempt.round == before
   swap: List<(Size, Place)> = [(0, none), (1, 0), (0, 1)]
   for (order, to) in swap {
-    attempt.move(:order(order), to)
+    attempt.put(:order(order), to)
     expect attempt.last_outcome() == ended and read_back(attempt) == attempt
   }
 
@@ -226,9 +226,9 @@ test "taking back restores the packing, and the last try is as it was, however i
 
 test "an item that's moved begins an attempt, even if it's put back, and one that stays doesn't" {
   var attempt = Attempt(heavy)
-  for to in [none, some(3)] { attempt.move(:sack(0), to) }
+  for to in [none, some(3)] { attempt.put(:sack(0), to) }
   expect attempt == Attempt(heavy) and attempt.kept() is none
-  for to in [some(2), none] { attempt.move(:sack(0), to) }
+  for to in [some(2), none] { attempt.put(:sack(0), to) }
   expect attempt.would_look_cost() and not attempt.effort.has_taken_back
   expect read_back(attempt) == attempt
 }

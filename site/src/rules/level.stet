@@ -135,7 +135,7 @@ pub fn Level.packing(self) -> Packing? {
   if @comes_packed { none } else { some(@items().map(item => @place_of(item))) }
 }
 
-// This moves the item whatever the rules say. Round.move is what applies them.
+// This puts the item there whatever the rules say. Round.put is what applies them.
 pub fn Level.put(edit self, item: Item, to: Place) {
   // Its weight goes with it, and no other basket's changes.
   spec kilos = old @kilos_of(item)

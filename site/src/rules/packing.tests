@@ -11,7 +11,7 @@ type Number = Int where 11 <= it <= 14
 type Berth = Int where 0 <= it <= 5
 
 type Step =
-  | move(item: u8, to: Berth)
+  | put(item: u8, to: Berth)
   | pack_in_turn
   | push(Berth, Tension, Push)
   | settle
@@ -30,7 +30,7 @@ data Model {
   places: List<Int>,
   sent: List<Sent> = [],
   is_rolling: Bool = false,
-  has_moved: Bool = false,
+  has_put_an_item: Bool = false,
   has_taken_back: Bool = false,
   last_try: Cable? = none,
 }
@@ -55,28 +55,28 @@ fn Model.is_open(self, place: Int) -> Bool {
   not @is_rolling and place <= @baskets and @sent.all(sent => sent.basket != place)
 }
 
-fn Model.move(edit self, item: Size, to: Int) {
+fn Model.put(edit self, item: Size, to: Int) {
   if to == @places[item] or not @is_open(to) or not @is_open(@places[item]) { return }
   if to > 0 and @load(to) + @kilos[item] > 10 { return }
   @places[item] = to
-  @has_moved = true
+  @has_put_an_item = true
 }
 
-fn move_in_both(edit game: Attempt, edit model: Model, item: Size, to: Int) {
+fn put_in_both(edit game: Attempt, edit model: Model, item: Size, to: Int) {
   before = game.round.cable()
-  game.move(game.round.level.items()[item], Size.of(to - 1))
-  model.move(item, to)
+  game.put(game.round.level.items()[item], Size.of(to - 1))
+  model.put(item, to)
   expect game.round.cable() == before
 }
 
 fn take_step(edit game: Attempt, edit model: Model, number: Number, step: Step) {
   match step {
-    :move(item, to) => move_in_both(edit game, edit model, item % model.kilos.size, to)
+    :put(item, to) => put_in_both(edit game, edit model, item % model.kilos.size, to)
     // Few games would get to a push without this.
     :pack_in_turn => for item in 0..model.orders {
       for turn in 0..model.baskets {
         to = 1 + (item + turn) % model.baskets
-        if model.places[item] == 0 { move_in_both(edit game, edit model, item, to) }
+        if model.places[item] == 0 { put_in_both(edit game, edit model, item, to) }
       }
     }
     :push(basket, tension, push) => {
@@ -147,7 +147,7 @@ fn compare_with_model(number: Number, starts_packed: Bool, steps: [Step]) {
 
     expect game.last_outcome()?.cable() == model.last_try
     expect game.effort.has_taken_back == model.has_taken_back
-    expect (game.kept() is not none) == (model.has_moved and not game.round.is_won())
+    expect (game.kept() is not none) == (model.has_put_an_item and not game.round.is_won())
   }
 }
 
@@ -160,10 +160,10 @@ test "the model agrees on bringing back each of three baskets, with sand moved b
   pushes: List<Step> = [
     :push(3, 14, 90),
     :settle,
-    :move(3, 1),
+    :put(3, 1),
     :push(1, 10, 70),
     :settle,
-    :move(4, 2),
+    :put(4, 2),
     :push(2, 5, 30),
   ]
 

@@ -7,7 +7,8 @@ import ./run { Push }
 
 pub const starting_tension = 5
 
-// `packing` is where everything was at the push, or none in a level that comes packed.
+// A move is one push of a basket. `packing` is where everything was at the push, or none in a level
+// that comes packed.
 pub data Move { basket: Size, tension: Tension, push: Push, packing: Packing? = none }
 Move is Json
 

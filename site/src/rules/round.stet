@@ -42,7 +42,7 @@ pub type Round {
       and every earlier in 0..@riders.size - 1 { trip.stop + basket_width <= @riders[earlier].at }
   }
   // These hold for whichever method the page calls, even one that's added later.
-  claim every method except [move, repack] { identical(@level, old @level) }
+  claim every method except [put, repack] { identical(@level, old @level) }
   claim every method {
     if old (@level.comes_packed or @is_rolling()) { identical(@level, old @level) }
   }
@@ -227,8 +227,8 @@ pub fn Round.refusal(self, item: Item, to: Place) -> Refusal? {
   none
 }
 
-// A move that's refused changes nothing.
-pub fn Round.move(edit self, item: Item, to: Place) {
+// Puts an item in another place. If that's refused, nothing changes.
+pub fn Round.put(edit self, item: Item, to: Place) {
   claim if old @refusal(item, to) is none {
     @level.place_of(item) == to
   } else {
@@ -252,8 +252,8 @@ pub fn Round.repack(edit self, packing: Packing?) {
 
   places = packing else return
   items = @level.items()
-  for item in items { @move(item, none) }
-  for i, item in items { @move(item, places.get(i) else break) }
+  for item in items { @put(item, none) }
+  for i, item in items { @put(item, places.get(i) else break) }
 }
 
 pub fn Round.can_send(self, basket: Size) -> Bool {

@@ -51,17 +51,17 @@ test "sending a basket lowers the earlier one by what its weight and place call 
   expect first.then(1, 100).cable().depth(1261) == 744
 }
 
-type Move = wind(Tension) | send(Choice, Push) | roll(Spot)
+type Step = wind(Tension) | send(Choice, Push) | roll(Spot)
 type Choice = Int where 0 <= it <= 4
 
-test "the way that a trip is cut into frames doesn't matter" (moves: List<Move>) {
+test "the way that a trip is cut into frames doesn't matter" (steps: List<Step>) {
   var round = Round(
     Level { baskets: [Basket {}, Basket { sand: 3 }, Basket { sand: 9 }, Basket {}], orders: [] },
     10,
   )
   var forecast = round
-  for move in moves {
-    match move {
+  for step in steps {
+    match step {
       :wind(tension) => round.wind(tension)
       :send(basket, push) => {
         next = round.after(basket, push)
@@ -98,26 +98,26 @@ fn Round.places(self) -> List<Place> { @level.items().map(item => @level.place_o
 
 test "a basket takes ten kilos, and not a kilo more" {
   var round = Round(unpacked, 6)
-  for item in round.level.items() { round.move(item, 0) }
+  for item in round.level.items() { round.put(item, 0) }
   expect round.places() == [0, 0, none, none] and round.level.weight(0) == 11
   expect round.refusal(:order(2), 0) == :overfills(0) and round.refusal(:order(1), 0) is none
-  round.move(:order(1), 1)
-  round.move(:order(2), 0)
+  round.put(:order(1), 1)
+  round.put(:order(2), 0)
   expect round.places() == [0, 1, 0, none]
 }
 
 test "nothing is sent while an order is on the shelf, but sand may stay there" {
   var round = Round(unpacked, 6)
-  round.move(:order(0), 0)
-  round.move(:order(1), 1)
+  round.put(:order(0), 0)
+  round.put(:order(1), 1)
   expect not round.send(0, 40) and round.after(1, 40) is none
-  round.move(:order(2), 1)
+  round.put(:order(2), 1)
   expect round.then(0, 90).then(1, 40).is_over()
 }
 
 test "nothing is moved during a trip, into or out of a basket that has gone, or if it came packed" {
   var round = Round(unpacked, 6)
-  for (order, basket) in [(0, 0), (1, 1), (2, 1)] { round.move(:order(order), basket) }
+  for (order, basket) in [(0, 0), (1, 1), (2, 1)] { round.put(:order(order), basket) }
   expect round.send(0, 90)
   expect round.refusal(:sack(0), 1) == :rolling
   round.roll(span)
