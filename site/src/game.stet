@@ -88,7 +88,7 @@ fn end_trip() {
   sound.clamp()
   if @round.is_won() {
     sound.cheer()
-    progress.award(session.stop, @round, session.attempt.effort)
+    progress.award(session.venue, @round, session.attempt.effort)
   }
 
   session.note_trip()

@@ -2,7 +2,7 @@
 // can undo what another has kept elsewhere. Slots wouldn't do, since a slot's key never changes.
 import json
 import page
-import ./route { Stop }
+import ./route { Venue }
 import ./rules/attempt { Attempt, Kept }
 import ./rules/level { Level }
 
@@ -15,70 +15,70 @@ data Stored { round: Text?, ending: Text? }
 // This is what was stored of the open round when this page last opened, saved or dropped it.
 var last_seen: Stored? = none
 
-pub fn reopen(stop: Stop, level: Level) -> Attempt? {
-  note_as_seen(stop)
-  attempt.reopen(level, try read(stop))
+pub fn reopen(venue: Venue, level: Level) -> Attempt? {
+  note_as_seen(venue)
+  attempt.reopen(level, try read(venue))
 }
 
-pub fn has_changed_elsewhere(stop: Stop) -> Bool { stored(stop) != @last_seen }
+pub fn has_changed_elsewhere(venue: Venue) -> Bool { stored(venue) != @last_seen }
 
 // This is for a change that the player has made, which replaces whatever any tab has kept.
-pub fn keep(stop: Stop, changed: Attempt) {
+pub fn keep(venue: Venue, changed: Attempt) {
   kept = changed.kept() else return
-  if read(stop) == kept { return }
+  if read(venue) == kept { return }
 
   // An older round mustn't stand in for this one, since it could earn an acorn that this has lost.
-  if not save(stop, kept) { drop(stop) }
+  if not save(venue, kept) { drop(venue) }
 }
 
 // Notes how far a trip has got, and drops the round if it has won. A trip goes on by itself, so it
 // doesn't count as a change, and leaves alone a round that another page has since changed, or
 // rolled further.
-pub fn note_trip(stop: Stop, rolled: Attempt) {
-  kept = read(stop) else return
+pub fn note_trip(venue: Venue, rolled: Attempt) {
+  kept = read(venue) else return
   noted_at = kept.rolling_at else return
   is_behind = rolled.kept()?.rolling_at is some(at) and at < noted_at
   if kept.choices != rolled.choices() or is_behind { return }
-  if rolled.kept() is some(further_on) { _ = save(stop, further_on) } else { drop(stop) }
+  if rolled.kept() is some(further_on) { _ = save(venue, further_on) } else { drop(venue) }
 }
 
 // Removes the round, and marks its ending for other pages to see.
-pub fn drop(stop: Stop) {
-  _ = write(stop, :round, none)
-  _ = write(stop, :ending, page.uuid())
-  note_as_seen(stop)
+pub fn drop(venue: Venue) {
+  _ = write(venue, :round, none)
+  _ = write(venue, :ending, page.uuid())
+  note_as_seen(venue)
 }
 
 // Returns false if the browser can't save.
-fn save(stop: Stop, kept: Kept) -> Bool {
-  is_saved = write(stop, :round, json.encode(kept))
-  note_as_seen(stop)
+fn save(venue: Venue, kept: Kept) -> Bool {
+  is_saved = write(venue, :round, json.encode(kept))
+  note_as_seen(venue)
   is_saved
 }
 
-fn read(stop: Stop) -> Kept? {
-  json.try_decode<Kept>(try Storage.get(:local, key_for(stop, :round)))
+fn read(venue: Venue) -> Kept? {
+  json.try_decode<Kept>(try Storage.get(:local, key_for(venue, :round)))
 }
 
-fn note_as_seen(stop: Stop) { @last_seen = stored(stop) }
+fn note_as_seen(venue: Venue) { @last_seen = stored(venue) }
 
-fn stored(stop: Stop) -> Stored {
+fn stored(venue: Venue) -> Stored {
   Stored {
-    round: Storage.get(:local, key_for(stop, :round)),
-    ending: Storage.get(:local, key_for(stop, :ending)),
+    round: Storage.get(:local, key_for(venue, :round)),
+    ending: Storage.get(:local, key_for(venue, :ending)),
   }
 }
 
 // This is only public so that the claim in app.stet can name it.
-pub fn write(stop: Stop, part: Part, text: Text?) -> Bool {
+pub fn write(venue: Venue, part: Part, text: Text?) -> Bool {
   // No acorn or setting is saved under such a key.
   claim before Storage.set(_, key, _) { key.starts_with("treetop-zip.round.") }
 
-  Storage.set(:local, key_for(stop, part), text)
+  Storage.set(:local, key_for(venue, part), text)
 }
 
-fn key_for(stop: Stop, part: Part) -> Text {
-  key: Text = match stop {
+fn key_for(venue: Venue, part: Part) -> Text {
+  key: Text = match venue {
     :village(number) => "treetop-zip.round.puzzle-{number}"
     :market(number) => "treetop-zip.round.market-{number}"
   }

@@ -8,7 +8,8 @@ import ./rules/village { puzzles }
 
 pub type Number = Int where 1 <= it <= puzzles.size
 
-pub type Stop = village(Number) | market(market.Number)
+// A venue is one of the village's puzzles, or a market.
+pub type Venue = village(Number) | market(market.Number)
 
 // This stands in for the last market until one has been opened in this browser.
 var lucky_market = 1 + Random.below(market.count)
@@ -17,30 +18,30 @@ var lucky_market = 1 + Random.below(market.count)
 live last_market =
   storage.slot<market.Number>("treetop-zip.last-market", @lucky_market, shows_notice: false)
 
-pub live stop = asked_for()
+pub live venue = asked_for()
 
-live my_market = if @stop is :market(number) { number } else { @last_market.value }
+live my_market = if @venue is :market(number) { number } else { @last_market.value }
 
 task follow_markets {
-  restart on @stop
+  restart on @venue
 
-  if @stop is :market(number) { note_market(number) }
+  if @venue is :market(number) { note_market(number) }
 }
 
 pub fn note_market(number: market.Number) { @last_market.set(number) }
 
-pub live puzzle = match @stop {
+pub live puzzle = match @venue {
   :village(number) => puzzles[number - 1]
   :market(number) => market.generate(number)
 }
 
-fn asked_for() -> Stop {
+fn asked_for() -> Venue {
   if market.Number.of(number_in_address("market")) is some(number) { return :market(number) }
   :village(Number.of(number_in_address("puzzle")) else 1)
 }
 
 // This says so if the address has a number that led nowhere. A blank one counts as none.
-pub live complaint: Text? = match @stop {
+pub live complaint: Text? = match @venue {
   :village(number) if is_in_address("market") =>
     "There's no such market, so this is puzzle {number}."
   :village(number) if is_in_address("puzzle") and number != number_in_address("puzzle") =>
@@ -55,7 +56,7 @@ fn number_in_address(name: Str) -> Int { router.query(name)?.to_int() else 0 }
 
 // Returns the label and the address of the link to follow after a win, or at any time in a market.
 pub fn onward() -> (Text, Href) {
-  match @stop {
+  match @venue {
     :village(number) if number < puzzles.size => ("Next puzzle", "?puzzle={number + 1}")
     :village(_) => ("On to the market", "?market={@my_market}")
     :market(number) => ("Another market", "?market={number % market.count + 1}")
@@ -70,14 +71,14 @@ pub view Trail() {
         href="?puzzle={number}"
         aria-label="{number}. {puzzles[number - 1].title}"
         aria-description="{earned} of 3 acorns"
-        aria-current={if @stop == :village(number) { "page" }}
+        aria-current={if @venue == :village(number) { "page" }}
       >
         "{number}"
         <Tally earned={earned}/>
       </a>
     }
-    market_earned = if @stop is :market(_) {
-      some(progress.acorns_for(@stop).count())
+    market_earned = if @venue is :market(_) {
+      some(progress.acorns_for(@venue).count())
     } else {
       none
     }
@@ -85,7 +86,7 @@ pub view Trail() {
       class="market"
       href="?market={@my_market}"
       aria-description={if market_earned is some(earned) { "{earned} of 3 acorns" }}
-      aria-current={if @stop is :market(_) { "page" }}
+      aria-current={if @venue is :market(_) { "page" }}
     >
       "Market"
       if market_earned is some(earned) { <Tally earned={earned}/> }
@@ -100,7 +101,7 @@ view Tally(earned: Size) {
 }
 
 pub view AnotherMarket() {
-  if @stop is :market(_) {
+  if @venue is :market(_) {
     (label, address) = onward()
     <a class="button" href={address}>{label}</a>
   }

@@ -6,7 +6,7 @@ import ./rules/attempt { Attempt }
 import ./settings
 
 // This is where the attempt belongs, which is still needed once the address has moved on.
-pub var stop = route.stop
+pub var venue = route.venue
 pub var attempt = Attempt(route.puzzle.level)
 
 // This counts the times that another attempt has taken over, whether new or reopened.
@@ -19,7 +19,7 @@ pub fn play(deed: fn(edit Attempt)) {
 }
 
 pub fn start_over() {
-  rounds.drop(@stop)
+  rounds.drop(@venue)
   @attempts += 1
   play(it => it = Attempt(route.puzzle.level))
 }
@@ -29,20 +29,20 @@ pub fn roll_for(seconds: F64) { @attempt.roll_for(seconds) }
 
 pub fn count_look() { @attempt.look() }
 
-pub fn note_trip() { rounds.note_trip(@stop, @attempt) }
+pub fn note_trip() { rounds.note_trip(@venue, @attempt) }
 
 fn reopen() {
   @attempts += 1
-  reopened = rounds.reopen(@stop, route.puzzle.level)
+  reopened = rounds.reopen(@venue, route.puzzle.level)
   if reopened is some(kept) and not kept.effort.has_peeked { settings.put_spyglass_away() }
   @attempt = reopened else Attempt(route.puzzle.level)
 }
 
 task follow_route {
-  restart on route.stop
+  restart on route.venue
 
   note_trip()
-  @stop = route.stop
+  @venue = route.venue
   reopen()
 }
 
@@ -50,7 +50,7 @@ task follow_route {
 task catch_up_on_returning {
   loop {
     await Window.wait_for(["pageshow"])
-    if rounds.has_changed_elsewhere(@stop) {
+    if rounds.has_changed_elsewhere(@venue) {
       notice.clear()
       reopen()
     }
@@ -60,7 +60,7 @@ task catch_up_on_returning {
 task keep_each_change {
   restart on @attempt.choices()
 
-  rounds.keep(@stop, @attempt)
+  rounds.keep(@venue, @attempt)
 }
 
 // A phone may close a hidden tab without telling it.
