@@ -45,7 +45,7 @@ view Page() {
           <Scene
             round={game.round}
             chosen={game.chosen}
-            ghost={game.outlined}
+            outlined={game.outlined}
             is_pinched={sling.is_pinched}
             on.choose={game.choose(value)}
           />

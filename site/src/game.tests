@@ -338,7 +338,7 @@ fn compare_with_model(is_by_eye: Bool, steps: List<Step>) {
       "notch {sent.tension}, strength {sent.push}"
     })
 
-    outlines = model.outlined().map(ghost => hung_places(ghost, ghost.tension)) else []
+    outlines = model.outlined().map(it => hung_places(it, it.tension)) else []
     expect places(tab, ".outline") == outlines
     expect sliders(tab)[0] == "notch {model.aim.tension}"
     if not played.is_won() { expect tab.value("Give it a push") == "{model.aim.push}" }

@@ -15,7 +15,7 @@ test "the spyglass shows where every basket will really end up" {
     == ["After this push: Sid's pumpkin in reach, Otis's eggs in reach."]
   expect tab.count(css(".ring.promised")) == 2 and tab.count(css(".ring.filled")) == 0
   (before, foreseen) = (places(tab, ".rider"), places(tab, ".outline"))
-  line = tab.attribute(css(".ghosts polyline"), "points") else panic("no cable is outlined")
+  line = tab.attribute(css(".outlines polyline"), "points") else panic("no cable is outlined")
   tab.click("Push")
   settle(tab)
   expect tab.attribute(css("polyline.cable"), "points") == line

@@ -18,7 +18,7 @@ pub fn y(depth: Int) -> F64 { 125.0 + length(depth) }
 pub fn point(line: Cable, at: Spot) -> Text { "{x(at)},{y(line.depth(at))}" }
 
 // Between loads the cable is gently curved, and at each load it has a corner.
-pub fn outline(line: Cable) -> Text {
+pub fn cable_points(line: Cable) -> Text {
   var spots = line.loads.map(load => load.at)
   for at in 0..=span by 100 { spots.push(at) }
   spots.sorted().map(at => point(line, at)).join(" ")

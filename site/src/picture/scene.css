@@ -4,7 +4,7 @@ svg {
 }
 
 .cable { fill: none; stroke: var(--ink); stroke-width: 2.5; stroke-linejoin: round }
-.ghosts polyline { fill: none; stroke: var(--ink); stroke-width: 1.5; stroke-dasharray: 2 5; stroke-linecap: round }
+.outlines polyline { fill: none; stroke: var(--ink); stroke-width: 1.5; stroke-dasharray: 2 5; stroke-linecap: round }
 .bracket { fill: none; stroke: #8a5a33; stroke-width: 5; stroke-linecap: round; stroke-linejoin: round }
 .spare { cursor: pointer }
 .winch { fill: none; stroke: #4a3523; stroke-width: 2.5; stroke-linecap: round }
@@ -12,7 +12,7 @@ svg {
 /* These lines would be too fine to follow on a phone. */
 @media (max-width: 50rem) {
   .cable { stroke-width: 4 }
-  .ghosts polyline { stroke-width: 3; stroke-dasharray: 2 8 }
+  .outlines polyline { stroke-width: 3; stroke-dasharray: 2 8 }
 }
 
 @media (prefers-reduced-motion: no-preference) {

@@ -8,8 +8,8 @@ import ./forest { Backdrop, Foliage, Hut, Trunk }
 import ./frame
 import ./platforms { Deck, Planks, Ring }
 
-// `ghost` is another state of the same round, to be drawn in outline.
-pub view Scene(round: Round, chosen: Size?, ghost: Round?, is_pinched: Bool, on.choose: Size) {
+// `outlined` is another state of the same round, to be drawn in outline.
+pub view Scene(round: Round, chosen: Size?, outlined: Round?, is_pinched: Bool, on.choose: Size) {
   live platforms = round.level.platforms()
 
   <svg viewBox="0 0 {frame.width} {frame.height}" role="img" aria-label="The cable and the village">
@@ -24,10 +24,10 @@ pub view Scene(round: Round, chosen: Size?, ghost: Round?, is_pinched: Bool, on.
       <Ring
         platform={platform}
         is_filled={round.is_served(platform)}
-        is_promised={ghost?.is_served(platform) else false}
+        is_promised={outlined?.is_served(platform) else false}
       />
     }
-    if ghost is some(outlined) { <Ghost round={outlined}/> }
+    if outlined is some(outcome) { <Outlines round={outcome}/> }
     <Line round={round}/>
     <Waiting
       round={round}
@@ -42,7 +42,7 @@ pub view Scene(round: Round, chosen: Size?, ghost: Round?, is_pinched: Bool, on.
 view Line(round: Round) {
   live line = round.cable()
 
-  <polyline class="cable" points={frame.outline(@line)}/>
+  <polyline class="cable" points={frame.cable_points(@line)}/>
   for rider in round.riders key rider.basket {
     <g class="rider" transform="translate({frame.point(@line, rider.at)})">
       <g class={if round.rolling_basket() == rider.basket { "rolling" } else { "clamped" }}>
@@ -52,11 +52,11 @@ view Line(round: Round) {
   }
 }
 
-view Ghost(round: Round) {
+view Outlines(round: Round) {
   live line = round.cable()
 
-  <g class="ghosts">
-    <polyline points={frame.outline(@line)}/>
+  <g class="outlines">
+    <polyline points={frame.cable_points(@line)}/>
     for rider in round.riders key rider.basket {
       <g class="outline" transform="translate({frame.point(@line, rider.at)})">
         <Outline level={round.level} basket={rider.basket}/>

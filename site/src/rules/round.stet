@@ -1,4 +1,5 @@
-// One attempt at a level. Nothing outside this file can move a basket.
+// How a level stands: the winch, the packing and the baskets on the cable. Nothing outside this file
+// can move a basket. What the player has chosen, and what it has cost, is in attempt.stet.
 import ./cable { Cable, Load, Spot, Tension, span }
 import ./level { Item, Level, Order, Packing, Place, Platform, Verdict, capacity }
 import ./run { Push, Run }
