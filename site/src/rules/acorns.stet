@@ -23,7 +23,6 @@ pub data Effort { has_taken_back: Bool, has_peeked: Bool }
 Effort is Json
 
 pub fn earned(round: Round, effort: Effort) -> Acorns {
-  claim if not round.is_won() { result.count() == 0 }
   claim result.delivered == round.is_won()
   claim result.first_try == (round.is_won() and not effort.has_taken_back)
   claim result.by_eye == (round.is_won() and not effort.has_peeked)
@@ -34,7 +33,6 @@ pub fn earned(round: Round, effort: Effort) -> Acorns {
 
 pub fn Acorns.merged(self, other: Acorns) -> Acorns {
   // Playing again never costs an acorn.
-  claim result.count() >= max(@count(), other.count())
   claim every kind: Kind { result.has(kind) == (@has(kind) or other.has(kind)) }
 
   Acorns {
@@ -63,4 +61,8 @@ pub fn award(edit saved: Map<Int, Acorns>, number: Int, round: Round, effort: Ef
   saved[number] = earned(round, effort).merged(saved.get(number) else Acorns {})
 }
 
-pub fn Acorns.count(self) -> Size { [@delivered, @first_try, @by_eye].count(it => it) }
+pub fn Acorns.count(self) -> Size {
+  claim result == Kind.all.count(kind => @has(kind))
+
+  [@delivered, @first_try, @by_eye].count(it => it)
+}

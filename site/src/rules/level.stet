@@ -186,9 +186,6 @@ pub fn Platform.judge(self, at: Spot, depth: Int) -> Verdict {
   spec reach = @villager.reach
   claim (result == :in_reach)
     == ((at - @at) * (at - @at) + (depth - @depth) * (depth - @depth) <= reach * reach)
-  claim if result == :in_reach {
-    (at - @at).abs() <= reach and (depth - @depth).abs() <= reach
-  }
 
   claim if result == :too_high { depth < @depth }
   claim if result == :too_low { depth > @depth }

@@ -1,5 +1,5 @@
-// How a level stands: the winch, the packing and the baskets on the cable. Nothing outside this file
-// can move a basket. What the player has chosen, and what it has cost, is in attempt.stet.
+// How a level stands: the winch, the packing and the baskets on the cable. Nothing outside this
+// file can move a basket. What the player has chosen, and what it has cost, is in attempt.stet.
 import ./cable { Cable, Load, Spot, Tension, span }
 import ./level { Item, Level, Order, Packing, Place, Platform, Verdict, capacity }
 import ./run { Push, Run }
@@ -370,11 +370,6 @@ pub fn Round.is_served(self, platform: Platform) -> Bool {
 }
 
 pub fn Round.is_delivered(self, order: Order) -> Bool {
-  // Nothing counts while a basket is rolling or has yet to be sent.
-  claim if result {
-    not @is_rolling() and every basket in 0..@level.baskets.size { @is_sent(basket) }
-  }
-
   claim result
     == (@is_over() and any rider in @riders {
       rider.basket == order.basket
@@ -386,6 +381,8 @@ pub fn Round.is_delivered(self, order: Order) -> Bool {
 
 pub fn Round.delivered_count(self) -> Size {
   claim result == @level.orders.count(order => @is_delivered(order))
+
+  // Nothing counts while a basket is rolling or has yet to be sent.
   claim if not @is_over() { result == 0 }
 
   @level.orders.count(order => @is_delivered(order))
